@@ -1,0 +1,30 @@
+fn only_mark(title: Str) -> Frozen<Mark> { parse("mark,owner\n{title},Someone\n")[0] }
+
+fn refusal(text: Str) -> Text {
+  _ = parse(text) catch e { return e.reason }
+  "accepted"
+}
+
+test "a mark is spelled with its letters and digits alone" {
+  expect only_mark(each("Blue Finch®", "Blue Finch®\u{fe0f}")).letters == "bluefinch".char_list()
+  expect only_mark("B&Q-24").letters == "bq24".char_list()
+  expect only_mark("CAFE\u{301}").letters == "café".char_list()
+}
+
+test "only a mark that reads as a domain name has an ending" {
+  expect only_mark(each("Stays.com", "Stays.com®")).has_ending
+  expect not only_mark(each("Stays", "A.B.C", "A.B.C.", "St. Ives", "Radio 98.25")).has_ending
+}
+
+test "rows for one mark pool their owners, and other columns are ignored" {
+  marks = parse("owner,class,mark\nFinch Ltd,9,Blue Finch\nAcme,7,Acme\nFINCH BV,9,blue-finch\n")
+  expect marks.map(mark => (mark.id, mark.title)) == [(0, "Blue Finch"), (1, "Acme")]
+  expect marks[0].owners == ["finch ltd", "finch bv"]
+}
+
+test "a list that can't be used is refused, with the reason" {
+  expect refusal("mark,owner\n") == "it has no marks"
+  expect refusal("mark,owner\nAcme,A\n---,B\n") == "mark: needs a letter or a digit, on line 3"
+  expect refusal("mark,owner\nAcme, \n") == "owner: can't be blank, on line 2"
+  expect refusal("mark\nAcme\n") == "owner: there's no column with this name, on line 1"
+}
