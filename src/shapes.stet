@@ -1,0 +1,53 @@
+// Which characters a reader could mistake for each other.
+import unicode
+import ./domains
+
+// Two characters look alike if they have the same shape.
+pub fn shape(c: Char) -> Char {
+  plain_shape(if domains.is_ascii(c) { c } else { undecorated(c) })
+}
+
+// Removes accents and variations of style, as in é and ａ.
+fn undecorated(c: Char) -> Char {
+  parts = unicode.nfkd("{c}").char_list()
+  if parts[1..].all(part => unicode.category(part) is :nonspacing_mark) { parts[0] } else { c }
+}
+
+// Each row has the digits, and the Cyrillic, Greek, Armenian and rarer Latin letters, that pass for
+// one ASCII letter.
+table plain_shape(c: Char) -> Char {
+  '4' or 'а' or 'α' or 'ɑ'        => 'a'
+  '8' or 'ь' or 'ɓ'               => 'b'
+  'с' or 'ς'                      => 'c'
+  'ԁ' or 'đ' or 'ɗ'               => 'd'
+  '3' or 'е' or 'є' or 'ε'        => 'e'
+  'ƒ'                             => 'f'
+  '9' or 'ց' or 'ɡ'               => 'g'
+  'һ' or 'հ' or 'ħ'               => 'h'
+  'ј' or 'ϳ'                      => 'j'
+  'к' or 'κ' or 'ĸ'               => 'k'
+  '1' or 'i' or 'і' or 'ӏ' or 'ι' or 'ı' or 'ł' => 'l'
+  'м'                             => 'm'
+  'п' or 'η' or 'ո'               => 'n'
+  '0' or 'о' or 'ο' or 'օ' or 'ø' => 'o'
+  'р' or 'ρ'                      => 'p'
+  'ԛ' or 'զ'                      => 'q'
+  'г'                             => 'r'
+  '5' or 'ѕ'                      => 's'
+  '7' or 'т' or 'τ'               => 't'
+  'υ' or 'ս'                      => 'u'
+  'ѵ' or 'ν'                      => 'v'
+  'ԝ' or 'ѡ' or 'ω'               => 'w'
+  'х' or 'χ'                      => 'x'
+  'у' or 'ү' or 'γ'               => 'y'
+  '2'                             => 'z'
+  else                            => c
+}
+
+// The letter that two letters look like when they're side by side.
+pub table joined(first: Char, second: Char) -> Char? {
+  'r' | 'n' => 'm'
+  'v' | 'v' => 'w'
+  'c' | 'l' => 'd'
+  _   | _   => none
+}
