@@ -1,0 +1,75 @@
+// Decides whether a name is close to a mark, and how close.
+import ./alignment
+import ./domains { Domain, is_separator }
+import ./edits { Edit, edited, of_steps }
+import ./marks { Mark }
+
+const weakest_score = 50
+pub const whole_score = 100
+
+pub type Score = Int where weakest_score <= it <= whole_score
+
+pub type Match {
+  pub readonly domain: Frozen<Domain>,
+  pub readonly mark: Frozen<Mark>,
+  pub readonly score: Score,
+  pub readonly edits: List<Edit>,
+}
+  // The edits turn exactly this name into this mark.
+  claim edited(@domain.chars, @edits) == @mark.letters
+
+  // The top score goes to every name that contains the whole mark, and to no other.
+  claim (@score == whole_score) == contains_whole(@domain.value, @mark.value)
+
+// The mark's letters are all there in a row, perhaps with separators between them. The name's last
+// label only counts if the mark has one too, or a mark such as Shop would be in every .shop name.
+pub spec fn contains_whole(domain: Domain, mark: Mark) -> Bool {
+  searched = if mark.has_ending { domain.chars[..] } else { domain.chars[..domain.ending_at] }
+  occurs_in(mark.letters, searched.filter(c => c != '-' and c != '_' and c != '.'))
+}
+
+spec fn occurs_in(part: [Char], whole: [Char]) -> Bool {
+  any at in 0..whole.size - part.size + 1 { whole[at..at + part.size] == part }
+}
+
+// The most that an alignment may cost. A short mark is a typo away from many innocent words.
+pub table max_cost(letter_count: Int) -> Size {
+  1 or 2 => 1
+  3      => 3
+  4      => 8
+  5      => 9
+  6 or 7 => 11
+  8..=10 => 13
+  else   => 20
+}
+
+// Returns none unless the name is close to the mark.
+pub fn compare(domain: Frozen<Domain>, mark: Frozen<Mark>) -> Match? {
+  claim if contains_whole(domain.value, mark.value) { result is not none }
+  claim if result is some(found) { found.domain == domain and found.mark == mark }
+
+  searched = if mark.has_ending { domain.chars.size } else { domain.ending_at }
+  best = alignment.align(domain.chars, searched, mark.letters)
+  is_whole = has_run(domain.chars[..searched].filter(c => not is_separator(c)), mark.letters)
+  score = if is_whole { whole_score } else { try inexact_score(best.cost, mark.letters.size) }
+  Match { domain, mark, score, edits: of_steps(domain.chars, mark.letters, best.steps) }
+}
+
+fn has_run(letters: [Char], run: [Char]) -> Bool {
+  claim result == occurs_in(run, letters)
+
+  for at in 0..letters.size - run.size + 1 {
+    if letters[at..at + run.size] == run { return true }
+  }
+
+  false
+}
+
+fn inexact_score(cost: Size, letter_count: Int) -> Score? {
+  claim result != whole_score
+
+  limit = max_cost(letter_count)
+  if cost > limit { return none }
+  strongest = whole_score - 1
+  strongest - (strongest - weakest_score) * cost / limit
+}
