@@ -51,3 +51,15 @@ pub table joined(first: Char, second: Char) -> Char? {
   'c' | 'l' => 'd'
   _   | _   => none
 }
+
+// The two letters that look like this one.
+pub table split(letter: Char) -> (Char, Char)? {
+  'm'  => ('r', 'n')
+  'w'  => ('v', 'v')
+  'd'  => ('c', 'l')
+  else => none
+}
+
+claim every first: Char, second: Char, letter: Char {
+  (joined(first, second) == letter) == (split(letter) == (first, second))
+}
