@@ -1,12 +1,21 @@
 // Values that the tests of several modules start from.
 import ./domains { Domain }
 import ./marks { Mark }
+import ./suspects { Suspect }
+import ./watchlist { Watchlist }
 
 pub fn domain(name: Str) -> Frozen<Domain> { Frozen.of(domains.parse(name)) }
 
 // Acme is owned by "Acme Ltd", and so on.
 pub fn mark_list(titles: [Str]) -> List<Frozen<Mark>> {
   marks.parse("mark,owner\n" + titles.map(title => "{title},{title} Ltd\n").join(""))
+}
+
+// The name has to be close to Acme or Northwind.
+pub fn suspect(name: Str) -> Suspect {
+  parsed = domain(name)
+  Suspect.of(parsed, Watchlist(mark_list(["Acme", "Northwind"])).screen(parsed))
+    else panic("the name is close to a mark")
 }
 
 // There are few of these, so that generated names and marks often look alike.

@@ -1,0 +1,99 @@
+// The names that are waiting for a lookup.
+import sorted { SortedMap, SortedSet }
+import ./marks { MarkId }
+import ./matches { contains_whole }
+import ./suspects { Suspect }
+
+// The negated score and the order of arrival, so the strongest is first, and then the oldest.
+type Rank = (Int, Int)
+
+pub type Backlog {
+  limit: Size,
+  waiting: SortedMap<Rank, Suspect>,
+
+  // The same names, gathered by the mark that each is closest to.
+  by_mark: SortedSet<(Int, Rank)>,
+  arrivals: Int = 0,
+}
+  claim @waiting.is_valid()
+  claim every entry in @waiting.entries() {
+    entry.key.0 == -entry.value.score and entry.key.1 < @arrivals
+  }
+
+pub fn Backlog.new(limit: Size) -> Backlog {
+  Backlog { limit, waiting: SortedMap.new(), by_mark: SortedSet.new() }
+}
+
+pub fn Backlog.size(self) -> Size { @waiting.size }
+
+spec fn Backlog.holds(self, suspect: Suspect) -> Bool {
+  any entry in @waiting.entries() { identical(entry.value, suspect) }
+}
+
+// Adds a name. If the backlog was full, this drops and returns the weakest, which may be that one.
+pub fn Backlog.add(edit self, take suspect: Suspect) -> Suspect? {
+  // A name that contains a whole mark is never dropped.
+  claim if result is some(dropped) {
+    every found in dropped.matches { not contains_whole(found.domain.value, found.mark.value) }
+  }
+
+  // Nothing is dropped while there's room, or while a weaker name waits.
+  claim if result is some(dropped) {
+    old @size() >= @limit
+      and every entry in @waiting.entries() { dropped.score <= entry.value.score }
+  }
+
+  // Only whole marks take the backlog past its limit.
+  claim if result is none and @size() > @limit {
+    every entry in @waiting.entries() { entry.value.has_whole_mark() }
+  }
+
+  // Every other name goes on waiting.
+  claim @size() == old @size() + (if result is none { 1 } else { 0 })
+  claim @holds(old suspect) or identical(result, some(old suspect))
+  claim every entry in (old @waiting).entries() {
+    @holds(entry.value) or identical(result, some(entry.value))
+  }
+
+  rank: Rank = (-suspect.score, @arrivals)
+  @arrivals += 1
+  _ = @by_mark.add((suspect.closest_mark, rank))
+  _ = @waiting.put(rank, suspect)
+  if @waiting.size <= @limit { return none }
+
+  weakest = @waiting.last() else panic("a name has just been added")
+  if weakest.value.has_whole_mark() { none } else { @remove(weakest.key) }
+}
+
+// Removes the names for one lookup. The strongest name brings the others that are closest to its
+// mark, and if there's still room, so does the strongest of the rest.
+pub fn Backlog.take_batch(edit self, max_size: Size) -> List<Suspect> {
+  claim result.size == min(max_size, old @size()) and @size() == old @size() - result.size
+  claim every entry in (old @waiting).entries() {
+    @holds(entry.value) or any suspect in result { identical(suspect, entry.value) }
+  }
+
+  var batch = List<Suspect>()
+  while batch.size < max_size and @waiting.first() is some(strongest) {
+    invariant batch.size <= max_size and @size() + batch.size == old @size()
+    invariant every entry in (old @waiting).entries() {
+      @holds(entry.value) or any suspect in batch { identical(suspect, entry.value) }
+    }
+
+    related = if batch.last() is some(last) { @strongest_near(last.closest_mark) } else { none }
+    batch.push(@remove(related else strongest.key))
+  }
+
+  batch
+}
+
+fn Backlog.strongest_near(self, mark: MarkId) -> Rank? {
+  (found_mark, rank) = try @by_mark.iter().at_least((mark, (Int.min_value(), 0))).next()
+  if found_mark == mark { rank } else { none }
+}
+
+fn Backlog.remove(edit self, rank: Rank) -> Suspect {
+  suspect = @waiting.remove(rank) else panic("every rank in use is a waiting name's")
+  _ = @by_mark.remove((suspect.closest_mark, rank))
+  suspect
+}

@@ -1,0 +1,59 @@
+import ./samples
+
+// Returns the names that were dropped.
+fn Backlog.add_names(edit self, names: [Str]) -> List<Text> {
+  names.filter_map(name => @add(samples.suspect(name))).map(dropped => dropped.domain.shown())
+}
+
+fn Backlog.take_names(edit self, max_size: Size) -> List<Text> {
+  @take_batch(max_size).map(suspect => suspect.domain.shown())
+}
+
+test "the weakest name is dropped, and the newest if there's a tie" {
+  var backlog = Backlog(2)
+  expect backlog.add_names(["acne.test", "acm3.test"]).is_empty()
+  expect backlog.add_names(["4cme.test", "acrne.test"]) == ["acne.test", "acrne.test"]
+  expect backlog.take_names(9) == ["acm3.test", "4cme.test"]
+}
+
+test "whole marks stay even with no room, and so does a name that's also weakly like another" {
+  var backlog = Backlog(0)
+  names = ["acme.test", "acm3.test", "northwond-acme.test", "amce-northwind.test"]
+  expect backlog.add_names(names) == ["acm3.test"]
+  expect backlog.size() == 3
+}
+
+test "a batch gathers the strongest name's relatives before it moves on" {
+  var backlog = Backlog(9)
+  _ = backlog.add_names(["acne.test", "n0rthwind.test", "acme.test", "northwond.test"])
+  expect backlog.take_names(3) == ["acme.test", "acne.test", "n0rthwind.test"]
+  expect backlog.take_names(3) == ["northwond.test"]
+  expect backlog.take_names(3).is_empty()
+}
+
+type Stem = acme | acm3 | acne | northwind | n0rthwind | northwond
+type Few = Int where 0 <= it <= 4
+type Action = add(Stem) | look_up(Few)
+
+test "acts like a list that's searched each time" (limit: Few, actions: List<Action>) {
+  var backlog = Backlog(limit), model = List<Suspect>()
+  for number, action in actions {
+    match action {
+      :add(stem) => {
+        suspect = samples.suspect("{stem.name}.t{number}")
+        model.push(suspect)
+        model.sort_by(each => -each.score)
+        is_over = model.size > limit and model.any(each => each.score < 100)
+        expect backlog.add(suspect) == if is_over { model.pop() } else { none }
+      }
+      :look_up(size) => {
+        groups = model.group_by(each => each.closest_mark).values().flatten()
+        expected = groups.first_items(size)
+        expect backlog.take_batch(size) == expected
+        model.retain(each => not expected.has(each))
+      }
+    }
+
+    expect backlog.size() == model.size
+  }
+}
