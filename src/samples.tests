@@ -1,5 +1,6 @@
 // Values that the tests of several modules start from.
 import ./domains { Domain }
+import ./findings { Finding, Registration }
 import ./marks { Mark }
 import ./suspects { Suspect }
 import ./watchlist { Watchlist }
@@ -16,6 +17,10 @@ pub fn suspect(name: Str) -> Suspect {
   parsed = domain(name)
   Suspect.of(parsed, Watchlist(mark_list(["Acme", "Northwind"])).screen(parsed))
     else panic("the name is close to a mark")
+}
+
+pub fn held_by(holder: Text?, in_use: Bool = false) -> Finding {
+  :confirmed(Registration { holder, in_use })
 }
 
 // There are few of these, so that generated names and marks often look alike.
