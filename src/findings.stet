@@ -1,10 +1,11 @@
 // What a lookup showed about a name.
+import json { Json }
 import ./marks { Mark, holder_key }
 
 pub type Finding = confirmed(Registration) | unconfirmed(Gap)
 
 // `holder` is none if the service doesn't disclose it.
-pub data Registration { holder: Text?, in_use: Bool }
+pub data Registration is Json { holder: Text?, in_use: Bool }
 
 pub table Gap   | message: Str {
   no_record     | "the service has no record of it"

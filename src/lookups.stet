@@ -1,0 +1,68 @@
+// Asks the registry about a batch of names, within its rate limit.
+import backoff
+import rate_limit
+import system
+import tasks
+import unicode
+import ./findings { Finding, Gap, Registration }
+import ./registry { Registry }
+
+const max_attempts = 5
+const first_retry_delay = 500ms
+
+pub type PerMinute = Int where 1 <= it <= 60_000  // The limiter's clock counts milliseconds.
+
+pub shared port Pace = rate_limit.Limiter
+
+// The turns are evenly spaced, so that no window of the service's sees a burst.
+pub fn limiter(rate: PerMinute) -> rate_limit.Limiter {
+  spacing = Duration.from_ms(60_000.ceil_div(rate))
+  rate_limit.Limiter.new(rate_limit.WindowLimit { n: 1, per: spacing })
+}
+
+// Returns false if the task is canceled first.
+pub fn wait_for_turn(is_retry: Bool = false) -> Bool {
+  rate_limit.wait_for_turn(Pace, is_follow_up: is_retry) catch _ { return false }
+  true
+}
+
+// Returns a finding for each name, in order. The caller has already waited for the first turn, so
+// that it could choose the names at the last moment.
+pub fn look_up(names: [Text]) -> List<Finding> {
+  claim result.size == names.size
+
+  records = fetch_records(names) catch gap { return names.map(_ => Finding.unconfirmed(gap)) }
+  names.map(name => finding_in(records, name))
+}
+
+fn finding_in(records: Map<Text, Registration>, name: Str) -> Finding {
+  record = records.get(name) else return :unconfirmed(:no_record)
+  is_blank = record.holder is some(holder) and unicode.trim(holder).is_empty()
+  :confirmed(if is_blank { Registration { ..record, holder: none } } else { record })
+}
+
+fn fetch_records(names: [Text]) -> Map<Text, Registration> {
+  var retries = backoff.Backoff.new(max_attempts, first_retry_delay)
+  loop {
+    reason = match Registry.look_up(names) {
+      :records(records) | :cut_short(:records(records)) => return records
+      :refused(why) => give_up(why)
+      :slow_down(pause) => {
+        Pace.pause(pause)
+        Log.line("lookalike: the lookup service asked for a pause of {pause}")
+        "the service kept asking for a pause"
+      }
+      :unavailable(why) => why
+      :timed_out | :canceled | :malformed | :cut_short(_) => "the service didn't answer"
+    }
+
+    if retries.wait() and wait_for_turn(is_retry: true) { continue }
+    if tasks.is_canceled() { fail Gap.stopped }
+    give_up(reason)
+  }
+}
+
+fn give_up(reason: Str) -> never {
+  Log.line("lookalike: a lookup failed: {system.unquoted_line(reason)}")
+  fail Gap.lookup_failed
+}

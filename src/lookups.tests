@@ -1,0 +1,45 @@
+import web
+import ./registry { RemoteRegistry }
+import ./samples { held_by }
+
+const one_record = `{"records":{"a.test":{"holder":"Mallory","in_use":true}}}`
+
+// Returns the findings, and how many requests they took.
+fn looked_up(names: [Text], take replies: List<web.SendResult>) -> (List<Finding>, Int) {
+  var http = web.FakeHttp { replies }, found = List<Finding>()
+  with Http = edit http {
+    with Registry = RemoteRegistry("https://registry.example"), Pace = limiter(60) {
+      expect wait_for_turn()
+      found = look_up(names)
+    }
+  }
+
+  (found, http.sent.size)
+}
+
+test "each name gets its own record, whatever order they come in" {
+  body = `{"records":{"c.test":{"holder":" ","in_use":false},"z.test":{"in_use":true},`
+    + `"a.test":{"holder":"Mallory","in_use":true},"d.test":{"holder":null,"in_use":true}}}`
+  (found, _) = looked_up(["a.test", "b.test", "c.test", "d.test"], [web.reply(200, body)])
+  expect found
+    == [held_by("Mallory", true), :unconfirmed(:no_record), held_by(none), held_by(none, true)]
+}
+
+test "a passing failure is tried again" {
+  failure = each(web.reply(503), web.reply(429), web.reply(200, "<html>"), web.SendResult.timed_out)
+  expect looked_up(["a.test"], [failure, web.reply(200, one_record)])
+    == ([held_by("Mallory", true)], 2)
+}
+
+test "it gives up at once if it's refused, and otherwise after five attempts" {
+  expect looked_up(["a.test"], [web.reply(403)]) == ([:unconfirmed(:lookup_failed)], 1)
+  failures = List.filled(9, web.reply(each(500, 429)))
+  expect looked_up(["a.test"], failures) == ([:unconfirmed(:lookup_failed)], 5)
+}
+
+test "it waits as long as the service asks" {
+  start = Clock.monotonic()
+  busy = web.reply(each(429, 503), headers: [("retry-after", "90")])
+  _ = looked_up(["a.test"], [busy, web.reply(200, one_record)])
+  expect 90s <= Clock.monotonic() - start < 92s
+}

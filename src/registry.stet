@@ -1,0 +1,50 @@
+// The service that says who holds a name, and whether it's in use.
+import json { Json }
+import web
+import ./findings { Registration }
+
+const call_timeout = 20s
+const default_pause = 1s
+
+pub port Registry {
+  // A name that the service doesn't know is left out of `records`. After `unavailable`, another
+  // attempt may work, and after `refused` it won't.
+  look_up(names: [Text]) within 30s
+    -> records(Map<Text, Registration>)
+      | slow_down(pause: Duration)
+      | unavailable(reason: Text)
+      | refused(reason: Text)
+}
+
+pub type RemoteRegistry { api: web.Client }
+
+data Query is Json { names: List<Text> }
+data Reply is Json { records: Map<Text, Registration> }
+
+// The client doesn't retry, because each attempt has to wait for its turn under the rate limit.
+pub fn RemoteRegistry.new(url: Url) -> RemoteRegistry {
+  RemoteRegistry { api: web.Client { site: web.site(url), timeout: call_timeout } }
+}
+
+pub RemoteRegistry is Registry {
+  fn look_up(self, names: [Text]) -> Registry.look_up {
+    body = json.encode(Query { names })
+    match @api.send("/lookup", web.Request { method: "POST", body: :json(body), effect: :reads }) {
+      :response(response) => read_response(response)
+      other => :unavailable(other.describe())
+    }
+  }
+}
+
+fn read_response(response: web.Response) -> Registry.look_up {
+  pause = response.retry_after(Clock.now())
+  match response.status {
+    200 => :records(json.decode<Reply>(response.body).records) catch e {
+      :unavailable("the reply can't be read: {e}")
+    }
+    429 => :slow_down(pause else default_pause)
+    503 if pause is some(asked) => :slow_down(asked)
+    408 | 500..=599 => :unavailable("the service answered {response.status}")
+    else => :refused("the service answered {response.status}")
+  }
+}
