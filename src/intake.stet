@@ -1,0 +1,57 @@
+// Reads the feed, which has a name on each line, and screens it a piece at a time.
+import cores
+import io
+import tasks
+import ./desk { Screened }
+import ./domains { Problem }
+import ./suspects { Suspect }
+import ./watchlist { Watchlist }
+
+// Lookups only make progress between jobs, so each is kept short.
+const lines_per_job = 64
+
+pub type Intake { feed: io.Reader, line_number: Int = 0 }
+
+type Verdict = no_name | malformed(Problem) | unrelated | close(Suspect)
+
+pub fn Intake.new(take feed: io.Reader) -> Intake { Intake { feed } }
+
+// Waits for a line, and screens it along with any others that have arrived. Returns none at the
+// end.
+pub fn Intake.screen_next(edit self, watchlist: Watchlist) -> Screened? {
+  var lines: List<List<u8>> = [try @feed.read_line()]
+  while @feed.buffered().has('\n') and @feed.read_line() is some(line) { lines.push(line) }
+
+  // This outlasts a stop, since these lines can't be read again.
+  verdicts = tasks.uncanceled(forever, () => screen_lines(lines, watchlist))
+
+  var screened = Screened {}
+  for verdict in take verdicts {
+    @line_number += 1
+    match take verdict {
+      :no_name => {}
+      :malformed(problem) => {
+        screened.malformed += 1
+        Log.line("lookalike: skipped line {@line_number} of the feed: {problem.message}")
+      }
+      :unrelated => screened.names += 1
+      :close(suspect) => {
+        screened.names += 1
+        screened.suspects.push(suspect)
+      }
+    }
+  }
+
+  screened
+}
+
+fn screen_lines(lines: [List<u8>], watchlist: Watchlist) -> List<Verdict> {
+  jobs = lines.chunks(lines_per_job).list()
+  cores.map(jobs, job => job.map(line => screen_line(line, watchlist))).flatten()
+}
+
+fn screen_line(line: [u8], watchlist: Watchlist) -> Verdict {
+  if line.trim() is [] | ['#', ..] { return :no_name }
+  domain = Frozen.of(domains.parse(line) catch problem { return :malformed(problem) })
+  :close(Suspect.of(domain, watchlist.screen(domain)) else return :unrelated)
+}

@@ -1,0 +1,71 @@
+// Runs the intake and the lookups at the same time. They share only the Desk.
+import io
+import semaphore
+import tasks
+import ./desk { Desk }
+import ./findings { Finding }
+import ./intake { Intake }
+import ./lookups
+import ./suspects { Suspect }
+import ./watchlist { Watchlist }
+
+pub type Positive = Size where it > 0
+
+// Only one worker at a time waits for a turn, so a turn is never spent on an empty backlog.
+shared port NextInLine = semaphore.Semaphore
+
+// Returns once every close name has an outcome, with the error if the feed broke off. After a
+// cancel, the names that were waiting are filed without a lookup.
+pub fn run(
+  take feed: io.Reader,
+  watchlist: Watchlist,
+  workers: Positive,
+  batch_size: Positive,
+) -> io.Error? {
+  var intake = Intake(feed)
+  with NextInLine = semaphore.Semaphore.new(1) {
+    (feed_error, _) = tasks.all(
+      () => admit_feed(edit intake, watchlist),
+      () => tasks.each_index(workers, _ => work_through_backlog(batch_size)),
+    )
+
+    leftover = Desk.take_batch(Desk.waiting())
+    _ = Desk.settle(leftover, leftover.map(_ => Finding.unconfirmed(:stopped)))
+    feed_error
+  }
+}
+
+fn admit_feed(edit intake: Intake, watchlist: Watchlist) -> io.Error? {
+  var feed_error: io.Error? = none
+  while not tasks.is_canceled() {
+    screened = intake.screen_next(watchlist) catch e {
+      if e.reason is not :canceled { feed_error = e }
+      none
+    }
+
+    _ = Desk.admit(screened else break)
+  }
+
+  Desk.end_feed()
+  feed_error
+}
+
+fn work_through_backlog(batch_size: Positive) {
+  while next_batch(batch_size) is some(batch) {
+    findings = lookups.look_up(batch.map(suspect => suspect.domain.registered))
+    _ = Desk.settle(batch, findings)
+  }
+}
+
+// The names are chosen after the wait for a turn, which gives their relatives time to gather.
+fn next_batch(batch_size: Positive) -> List<Suspect>? {
+  semaphore.with_permit(NextInLine, () => {
+    if desk.wait_for_names() and lookups.wait_for_turn() {
+      some(Desk.take_batch(batch_size))
+    } else {
+      none
+    }
+  }) catch tasks.CancelReason(_) {
+    none
+  }
+}
