@@ -4,10 +4,15 @@ import server/scenarios {
   CommandResult, FakeResponse, PeerRequest, Peers, peer_address, run_command, set_peer,
   start_command,
 }
-import ./findings { Registration }
+import ./findings { Gap, Registration }
 
 // Acme holds the .org names, and Mallory holds and uses the rest.
-shared type Service { batches: List<List<Text>> = [], times: List<Moment> = [], delay_ms: Int = 0 }
+shared type Service {
+  batches: List<List<Text>> = [],
+  times: List<Moment> = [],
+  delay_ms: Int = 0,
+  refusals: Int = 0,
+}
 
 Service is Peers {
   fn respond(edit self, request: PeerRequest) -> FakeResponse {
@@ -15,6 +20,10 @@ Service is Peers {
     query = json.try_decode<Map<Text, List<Text>>>(request.body) else panic("a query is JSON")
     @batches.push(query["names"])
     @times.push(request.at)
+    if @times.size <= @refusals {
+      return FakeResponse { status: 429, headers: [("retry-after", "30")] }
+    }
+
     records = Map.of(query["names"], name => {
       holder = if name.ends_with(".org") { "Acme Ltd" } else { "Mallory" }
       (name, Registration { holder, in_use: true })
@@ -73,6 +82,7 @@ test "a name is still reported when the service is down" with scenarios {
 }
 
 test "a signal ends the run with a report that has the names that were waiting" with scenarios {
+  run_as_written()
   with_tool(() => {
     Peers.delay_ms = 10_000
     process = start_command("screen marks --batch 1 --workers 1")
@@ -88,6 +98,7 @@ test "a signal ends the run with a report that has the names that were waiting" 
 }
 
 test "input that can't be used exits with 2, before any lookup" with scenarios {
+  run_as_written()
   with_tool(() => {
     expect run_command(each("screen x feed", "screen marks x"))
       == CommandResult { exit_code: 2, stderr: "lookalike: \"x\": no such file or folder\n" }
@@ -106,5 +117,93 @@ test "lost output exits with 3" with scenarios {
     process = start_command("screen marks feed")
     process.close_output()
     expect process.wait_for_exit(1m) == 3
+  })
+}
+
+// There are 12 names with the whole mark, 12 lookalikes, 12 typos and 12 of the owner's.
+fn flood() -> Text {
+  List.filled_by(12, n => "acne.t{n}\nacm3.t{n}\nacme.t{n}\nacme{n}.org\n").join("")
+}
+
+fn expect_spacing(least: Duration) {
+  times = Peers.times
+  for index in 1..times.size { expect times[index] - times[index - 1] >= least }
+}
+
+test "a flood loses its weakest names, and no whole mark" with scenarios {
+  with_tool(() => {
+    (limit, lookalikes, typos) = each((0, 0, 0), (30, 6, 0), (40, 12, 4), (48, 12, 12))
+    printed = run_command("screen marks --backlog {limit}", input: flood()).stdout
+    expect printed.count("  acme.t") == 12 and not printed.contains(".org")
+    expect printed.count("  acm3.t") == lookalikes and printed.count("  acne.t") == typos
+    expect printed.ends_with("12 held by the mark's owner, {24 - lookalikes - typos} dropped\n")
+  })
+}
+
+test "slow lookups overlap, and keep to the rate" with scenarios {
+  with_tool(() => {
+    Peers.delay_ms = 3000
+    start = Clock.monotonic()
+    expect run_command("screen marks --batch 4 --rate 60", input: flood()).exit_code == 0
+    expect Clock.monotonic() - start < 17s
+    expect Peers.batches.size == 12 and Set.of(Peers.batches.flatten()).size == 48
+    expect_spacing(1s)
+  })
+}
+
+test "one refusal pauses every worker, and its retry keeps to the rate" with scenarios {
+  with_tool(() => {
+    Peers.refusals = 1
+    expect run_command("screen marks --batch 4 --rate 60", input: flood()).exit_code == 0
+    expect Peers.times.size == 13 and Peers.times[1] - Peers.times[0] >= 30s
+    expect_spacing(1s)
+  })
+}
+
+test "the feed is read during a lookup, and related names gather for the next" with scenarios {
+  with_tool(() => {
+    Peers.delay_ms = 15_000
+    process = start_command("screen marks --rate 6 --batch 2")
+    for name in ["acme.a", "acne.b", "n0rthwind.c", "acme.d"] {
+      process.type_text("{name}\n")
+      scenarios.wait(1s)
+    }
+
+    process.close_input()
+    expect process.wait_for_exit(1m) == 0
+    expect Peers.batches.map(batch => batch.join(" ")) == ["acme.a", "acme.d acne.b", "n0rthwind.c"]
+  })
+}
+
+// Each is reported once, but the owner's only appears if this gap left it unconfirmed.
+fn expect_whole_marks(printed: Str, gap: Gap) {
+  for name in ["acme.a", "my-acme.c", "northwind.d"] { expect printed.count("  {name}:") == 1 }
+  unconfirmed = printed.count("acme.org: has the whole mark, {gap.message}")
+  expect printed.count("acme.org") == unconfirmed
+  expect printed.ends_with("{1 - unconfirmed} held by the mark's owner, 1 dropped\n")
+}
+
+test "whatever fails, no whole mark goes missing unless the exit code says so" with scenarios {
+  with_tool(() => {
+    feed = "acme.a\nacme.org\nacne.b\nmy-acme.c\nnorthwind.d\nacme.a\n"
+    ran = simulate(() => run_command("screen marks --batch 1 --backlog 1", input: feed))
+    match ran.exit_code {
+      2 if ran.stderr.contains("lookalike: the feed broke off") => {
+        if not ran.stdout.starts_with("0 screened") {
+          expect_whole_marks(ran.stdout, :lookup_failed)
+        }
+      }
+      2 => expect ran.stderr.starts_with("lookalike: \"marks\"") and Peers.batches.is_empty()
+      3 => expect ran.stderr.contains("lookalike: the output is incomplete")
+      137 => expect not ran.stdout.contains(" screened")  // A killed run never looks finished.
+      // SIGTERM can come before the feed has been read.
+      143 if ran.stdout == "" or ran.stdout.starts_with("0 screened") =>
+        expect Peers.batches.is_empty()
+      143 => expect_whole_marks(ran.stdout, :stopped)
+      else => {
+        expect_whole_marks(ran.stdout, :lookup_failed)
+        expect ran.exit_code == if ran.stdout.contains("its lookup failed") { 1 } else { 0 }
+      }
+    }
   })
 }
