@@ -5,7 +5,8 @@ import settings
 import sockets
 import system
 import tasks
-import ./desk { Desk, DeskState }
+import ./desk { Desk, DeskState, Outcome }
+import ./events
 import ./lookups { Pace, PerMinute }
 import ./marks { Mark }
 import ./pipeline { Positive }
@@ -27,6 +28,7 @@ data Screen {
   rate: PerMinute = 120,  // the most lookups in a minute
   batch: Positive = 20,   // the most names in one lookup
   workers: Positive = 4,  // the most lookups under way at once
+  json: Bool,             // print each outcome as a line of JSON, as soon as it's known
 }
 
 Command is cli.Cli
@@ -61,17 +63,27 @@ fn write(text: Str) {
   }
 }
 
+fn write_events(outcomes: [Outcome]) {
+  if not outcomes.is_empty() { write(outcomes.map(events.outcome_line).join("")) }
+}
+
+fn write_report() {
+  for case in Desk.cases() { write(report.describe_case(case)) }
+  write("{report.summary(Desk.tally())}\n")
+}
+
 fn screen(options: Screen) -> Exit {
   watchlist = Watchlist(read_marks(options.marks.path()))
   feed = io.reader_or_stdin(options.feed?.path()) catch e { fail bad_input("{e}") }
   with Registry = configured_registry(),
       Pace = lookups.limiter(options.rate),
       Desk = DeskState(options.backlog) {
-    feed_error = pipeline.run(feed, watchlist, options.workers, options.batch)
-    tally = Desk.tally()
-    for case in Desk.cases() { write(report.describe_case(case)) }
-    write("{report.summary(tally)}\n")
+    feed_error = pipeline.run(feed, watchlist, options.workers, options.batch, outcomes => {
+      if options.json { write_events(outcomes) }
+    })
 
+    tally = Desk.tally()
+    if options.json { write(events.summary_line(tally)) } else { write_report() }
     if feed_error is some(e) { fail bad_input("the feed broke off: {e}") }
     if tally.malformed > 0 or tally.failed_lookups > 0 { :incomplete } else { :complete }
   }

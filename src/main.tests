@@ -64,6 +64,42 @@ test "reports the close names that aren't the owner's, after one lookup" with sc
   })
 }
 
+test "--json prints each outcome while the feed is still open" with scenarios {
+  with_tool(() => {
+    process = start_command("screen marks --json --backlog 2")
+    process.type_text("acme.io\nacme.org\nacne.io\n")
+    scenarios.wait(1s)
+    mark = `"mark":"Acme","mark_letters":"acme"`
+    ending = `{"kind":"ending","at":4,"from":".io","to":""}`
+    expect process.stdout()
+      == [
+        `{"event":"dropped","name":"acne.io","registered":"acne.io",` + mark,
+        `,"score":50,"edits":[{"kind":"wrong_letter","at":2,"from":"n","to":"m"},`
+          + "{ending}]\}\n",
+        `{"event":"filed","case":1,"name":"acme.io","registered":"acme.io",` + mark,
+        `,"score":100,"lookup":{"confirmed":{"holder":"Mallory","in_use":true}},"edits":[`,
+        "{ending}]\}\n",
+        `{"event":"owned","name":"acme.org","registered":"acme.org",` + mark,
+        `,"score":100,"lookup":{"confirmed":{"holder":"Acme Ltd","in_use":true}},"edits":[`,
+        "{ending.replace(".io", ".org")}]\}\n",
+      ].join("")
+
+    process.close_input()
+    expect process.wait_for_exit(1s) == 0
+    expect process.stdout().lines().last()
+      == `{"event":"summary","screened":3,"malformed":0,"close":3,"filed":1,"owned":1,"dropped":1}`
+  })
+}
+
+test "--json stops when its reader goes away, though the feed is still open" with scenarios {
+  with_tool(() => {
+    process = start_command("screen marks --json")
+    process.close_output()
+    process.type_text("acme.io\n")
+    expect process.wait_for_exit(1m) == 3
+  })
+}
+
 test "a malformed line is skipped, and the run says so" with scenarios {
   with_tool(() => {
     ran = run_command("screen marks -", input: "\nacme\nacme.test\n")
@@ -72,12 +108,13 @@ test "a malformed line is skipped, and the run says so" with scenarios {
   })
 }
 
-test "a name is still reported when the service is down" with scenarios {
+test "a name is still reported when the service refuses or is down" with scenarios {
   with_tool(() => {
-    set_peer("registry", :status(500))
+    status = each(403, 500)
+    set_peer("registry", :status(status))
     ran = run_command("screen marks feed")
     expect ran.exit_code == 1 and ran.stdout.contains("acm3.test: scores 93, its lookup failed")
-    expect ran.stderr.contains("a lookup failed: the service answered 500")
+    expect ran.stderr.contains("a lookup failed: the service answered {status}")
   })
 }
 
@@ -114,7 +151,7 @@ test "input that can't be used exits with 2, before any lookup" with scenarios {
 
 test "lost output exits with 3" with scenarios {
   with_tool(() => {
-    process = start_command("screen marks feed")
+    process = start_command(each("screen marks feed", "screen marks feed --json"))
     process.close_output()
     expect process.wait_for_exit(1m) == 3
   })

@@ -2,7 +2,7 @@
 import io
 import semaphore
 import tasks
-import ./desk { Desk }
+import ./desk { Desk, Outcome }
 import ./findings { Finding }
 import ./intake { Intake }
 import ./lookups
@@ -16,26 +16,31 @@ shared port NextInLine = semaphore.Semaphore
 
 // Returns once every close name has an outcome, with the error if the feed broke off. After a
 // cancel, the names that were waiting are filed without a lookup.
-pub fn run(
+pub fn run<E: Copy>(
   take feed: io.Reader,
   watchlist: Watchlist,
   workers: Positive,
   batch_size: Positive,
+  announce: concurrent fn([Outcome]) fails E,
 ) -> io.Error? {
   var intake = Intake(feed)
   with NextInLine = semaphore.Semaphore.new(1) {
     (feed_error, _) = tasks.all(
-      () => admit_feed(edit intake, watchlist),
-      () => tasks.each_index(workers, _ => work_through_backlog(batch_size)),
+      () => admit_feed(edit intake, watchlist, announce),
+      () => tasks.each_index(workers, _ => work_through_backlog(batch_size, announce)),
     )
 
     leftover = Desk.take_batch(Desk.waiting())
-    _ = Desk.settle(leftover, leftover.map(_ => Finding.unconfirmed(:stopped)))
+    announce(Desk.settle(leftover, leftover.map(_ => Finding.unconfirmed(:stopped))))
     feed_error
   }
 }
 
-fn admit_feed(edit intake: Intake, watchlist: Watchlist) -> io.Error? {
+fn admit_feed<E>(
+  edit intake: Intake,
+  watchlist: Watchlist,
+  announce: fn([Outcome]) fails E,
+) -> io.Error? {
   var feed_error: io.Error? = none
   while not tasks.is_canceled() {
     screened = intake.screen_next(watchlist) catch e {
@@ -43,29 +48,26 @@ fn admit_feed(edit intake: Intake, watchlist: Watchlist) -> io.Error? {
       none
     }
 
-    _ = Desk.admit(screened else break)
+    announce(Desk.admit(screened else break))
   }
 
   Desk.end_feed()
   feed_error
 }
 
-fn work_through_backlog(batch_size: Positive) {
+fn work_through_backlog<E>(batch_size: Positive, announce: fn([Outcome]) fails E) {
   while next_batch(batch_size) is some(batch) {
     findings = lookups.look_up(batch.map(suspect => suspect.domain.registered))
-    _ = Desk.settle(batch, findings)
+    announce(Desk.settle(batch, findings))
   }
 }
 
 // The names are chosen after the wait for a turn, which gives their relatives time to gather.
 fn next_batch(batch_size: Positive) -> List<Suspect>? {
   semaphore.with_permit(NextInLine, () => {
-    if desk.wait_for_names() and lookups.wait_for_turn() {
-      some(Desk.take_batch(batch_size))
-    } else {
-      none
-    }
-  }) catch tasks.CancelReason(_) {
+    has_turn = desk.wait_for_names() and lookups.wait_for_turn()
+    if has_turn { some(Desk.take_batch(batch_size)) } else { none }
+  }) catch _ {
     none
   }
 }
