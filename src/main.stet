@@ -1,6 +1,7 @@
 // The command line, its files and its exit codes. README.md describes the formats.
 import cli
 import io
+import random
 import settings
 import sockets
 import system
@@ -8,6 +9,7 @@ import tasks
 import ./desk { Desk, DeskState, Outcome }
 import ./events
 import ./lookups { Pace, PerMinute }
+import ./made_up { MadeUpRegistry }
 import ./marks { Mark }
 import ./pipeline { Positive }
 import ./registry { Registry, RemoteRegistry }
@@ -17,9 +19,12 @@ import ./watchlist { Watchlist }
 // How long the report may take after a signal.
 const stop_grace = 1m
 
+const names_per_write = 4096
+
 // Screens new domain names for resemblance to registered marks.
 type Command =
   | screen(Screen)  // compare a feed with the marks, and print cases
+  | invent(Invent)  // print a made-up feed
 
 data Screen {
   marks: cli.File,        // CSV with the columns mark and owner
@@ -29,10 +34,18 @@ data Screen {
   batch: Positive = 20,   // the most names in one lookup
   workers: Positive = 4,  // the most lookups under way at once
   json: Bool,             // print each outcome as a line of JSON, as soon as it's known
+  made_up: Bool,          // ask a made-up service, and not the one at LOOKUP_URL
+}
+
+data Invent {
+  marks: cli.File,     // the marks for some of the names to imitate
+  count: Size = 1000,  // how many names to print
+  seed: Int = 1,       // the same seed gives the same names
 }
 
 Command is cli.Cli
 Screen is cli.Cli { marks as "MARKS", feed as "FEED" }
+Invent is cli.Cli { marks as "MARKS" }
 
 table Exit    | code: u8 {
   complete    | 0
@@ -73,11 +86,17 @@ fn write_report() {
 }
 
 fn screen(options: Screen) -> Exit {
-  watchlist = Watchlist(read_marks(options.marks.path()))
+  watchlist = Frozen.of(Watchlist(read_marks(options.marks.path())))
+  if options.made_up {
+    with Registry = MadeUpRegistry(watchlist) { screen_feed(options, watchlist.value) }
+  } else {
+    with Registry = configured_registry() { screen_feed(options, watchlist.value) }
+  }
+}
+
+fn screen_feed(options: Screen, watchlist: Watchlist) -> Exit {
   feed = io.reader_or_stdin(options.feed?.path()) catch e { fail bad_input("{e}") }
-  with Registry = configured_registry(),
-      Pace = lookups.limiter(options.rate),
-      Desk = DeskState(options.backlog) {
+  with Pace = lookups.limiter(options.rate), Desk = DeskState(options.backlog) {
     feed_error = pipeline.run(feed, watchlist, options.workers, options.batch, outcomes => {
       if options.json { write_events(outcomes) }
     })
@@ -89,10 +108,23 @@ fn screen(options: Screen) -> Exit {
   }
 }
 
+fn invent(options: Invent) -> Exit {
+  imitated = read_marks(options.marks.path())
+  var rng = random.new(options.seed), remaining = options.count
+  while remaining > 0 and not tasks.is_canceled() {
+    names = List.filled_by(min(remaining, names_per_write), _ => made_up.name(edit rng, imitated))
+    write("{names.join("\n")}\n")
+    remaining -= names.size
+  }
+
+  :complete
+}
+
 fn run(command: Command) -> u8 {
   exit = {
     match command {
       :screen(options) => screen(options)
+      :invent(options) => invent(options)
     }
   } catch failure {
     return io.report(failure.exit.code, "lookalike: {system.unquoted_line(failure.message)}")

@@ -244,3 +244,18 @@ test "whatever fails, no whole mark goes missing unless the exit code says so" w
     }
   })
 }
+
+test "a made-up feed and service give a report, with no calls" with scenarios {
+  run_as_written()
+  with_tool(() => {
+    feed = run_command("invent marks --count 5000").stdout
+    expect feed.lines().size == 5000 and feed.starts_with(run_command("invent marks").stdout)
+    expect not feed.starts_with(run_command("invent marks --seed 2").stdout)
+
+    ran = run_command("screen marks --made-up --json --backlog 60", input: feed)
+    expect ran.exit_code == 0 and ran.stderr == "" and Peers.batches.is_empty()
+    for event in ["filed", "owned", "dropped"] {
+      expect ran.stdout.contains("\"event\":\"{event}\"")
+    }
+  })
+}
