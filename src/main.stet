@@ -11,7 +11,7 @@ import ./events
 import ./lookups { Pace, PerMinute }
 import ./made_up { MadeUpRegistry }
 import ./marks { Mark }
-import ./pipeline { Positive }
+import ./pipeline { BatchSize, Workers }
 import ./registry { Registry, RemoteRegistry }
 import ./report
 import ./watchlist { Watchlist }
@@ -31,8 +31,8 @@ data Screen {
   feed: cli.FileOrDash?,  // a name on each line, or else standard input
   backlog: Size = 2000,   // drop the weakest matches when more than this many wait
   rate: PerMinute = 120,  // the most lookups in a minute
-  batch: Positive = 20,   // the most names in one lookup
-  workers: Positive = 4,  // the most lookups under way at once
+  batch: BatchSize = 20,  // the most names in one lookup
+  workers: Workers = 4,   // the most lookups under way at once
   json: Bool,             // print each outcome as a line of JSON, as soon as it's known
   made_up: Bool,          // ask a made-up service, and not the one at LOOKUP_URL
 }

@@ -141,11 +141,18 @@ test "input that can't be used exits with 2, before any lookup" with scenarios {
       == CommandResult { exit_code: 2, stderr: "lookalike: \"x\": no such file or folder\n" }
     expect run_command("screen feed marks").stderr.contains("can't use the list of marks")
     expect run_command("LOOKUP_URL=nonsense screen marks feed").exit_code == 2
-    for option in ["--rate 0", "--batch 0", "--workers 0", "--backlog -1"] {
+    for option in ["--rate 0", "--batch 0", "--workers 0", "--workers 65536", "--backlog -1"] {
       expect run_command("screen marks feed {option}").exit_code == 2
     }
 
     expect Peers.batches.is_empty()
+  })
+}
+
+test "a batch may be of any size" with scenarios {
+  run_as_written()
+  with_tool(() => {
+    expect run_command("screen marks feed --batch {Int.max_value()}").exit_code == 0
   })
 }
 

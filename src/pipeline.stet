@@ -9,7 +9,8 @@ import ./lookups
 import ./suspects { Suspect }
 import ./watchlist { Watchlist }
 
-pub type Positive = Size where it > 0
+pub type BatchSize = Int where it >= 1
+pub type Workers = Int where 1 <= it <= 65_535  // Each needs a TCP port of its own.
 
 // Only one worker at a time waits for a turn, so a turn is never spent on an empty backlog.
 shared port NextInLine = semaphore.Semaphore
@@ -19,8 +20,8 @@ shared port NextInLine = semaphore.Semaphore
 pub fn run<E: Copy>(
   take feed: io.Reader,
   watchlist: Watchlist,
-  workers: Positive,
-  batch_size: Positive,
+  workers: Workers,
+  batch_size: BatchSize,
   announce: concurrent fn([Outcome]) fails E,
 ) -> io.Error? {
   var intake = Intake(feed)
@@ -55,7 +56,7 @@ fn admit_feed<E>(
   feed_error
 }
 
-fn work_through_backlog<E>(batch_size: Positive, announce: fn([Outcome]) fails E) {
+fn work_through_backlog<E>(batch_size: BatchSize, announce: fn([Outcome]) fails E) {
   while next_batch(batch_size) is some(batch) {
     findings = lookups.look_up(batch.map(suspect => suspect.domain.registered))
     announce(Desk.settle(batch, findings))
@@ -63,10 +64,10 @@ fn work_through_backlog<E>(batch_size: Positive, announce: fn([Outcome]) fails E
 }
 
 // The names are chosen after the wait for a turn, which gives their relatives time to gather.
-fn next_batch(batch_size: Positive) -> List<Suspect>? {
+fn next_batch(batch_size: BatchSize) -> List<Suspect>? {
   semaphore.with_permit(NextInLine, () => {
     has_turn = desk.wait_for_names() and lookups.wait_for_turn()
-    if has_turn { some(Desk.take_batch(batch_size)) } else { none }
+    if has_turn { some(Desk.take_batch(min(batch_size, Desk.waiting()))) } else { none }
   }) catch _ {
     none
   }
