@@ -20,3 +20,22 @@
 6. The lookup service is never asked faster than its limit allows.
 
 ## Other rules
+- A mark is compared as its letters and digits in lower case, so the edits for Blue Finch end at
+  `bluefinch`. A Punycode name is compared, and edited, as the text that it decodes to.
+- A name has the whole mark if it has those letters in a row, ignoring hyphens, underscores and
+  dots. Accents count, so `cafe` is only a lookalike of Café.
+- A name's last label is only searched for a mark that has one, such as Stays.com. Otherwise the
+  mark Shop would be in every `.shop` name.
+- A mark of up to 3 letters allows no typo, one of up to 10 allows one, and a longer one allows two.
+  A short mark also allows fewer lookalikes and added words.
+- A whole mark scores 100, and other matches 50 to 99. A name waits with its best match's score.
+  Of equally weak names, the newest is dropped.
+- A file is read at full speed, so a long one mostly leaves its strongest names to be looked up.
+- A lookup takes the strongest name, then the others that are closest to the same mark, and then
+  does the same with the rest until it's full.
+- A name that's repeated in a run is taken once, even if it was dropped.
+- A holder is the owner only if the two are spelled the same, apart from case and outer spaces.
+- A mark's names with undisclosed holders share one case, and its unconfirmed names share another.
+- A lookup is tried up to five times, but not again after a 4xx other than 408 or 429. A 429, or a
+  503 with Retry-After, pauses all lookups.
+- The report counts the names that were dropped or are the owner's. Only `--json` lists them.
