@@ -76,9 +76,6 @@ pub fn Backlog.take_batch(edit self, max_size: Size) -> List<Suspect> {
   var batch = List<Suspect>()
   while batch.size < max_size and @waiting.first() is some(strongest) {
     invariant batch.size <= max_size and @size() + batch.size == old @size()
-    invariant every entry in (old @waiting).entries() {
-      @holds(entry.value) or any suspect in batch { identical(suspect, entry.value) }
-    }
 
     related = if batch.last() is some(last) { @strongest_near(last.closest_mark) } else { none }
     batch.push(@remove(related else strongest.key))

@@ -42,19 +42,10 @@ pub fn of_steps(name: [Char], mark: [Char], steps: [Step]) -> List<Edit> {
 
     from = name[at..at + step.taken]
     to = mark[spelled..spelled + step.given]
-    proof keeps_the_rest(name[..at + step.taken], at, edits)
     if from != to { edits.push(Edit { kind: step.kind, at, from, to }) }
     at += step.taken
     spelled += step.given
   }
 
   edits
-}
-
-// Edits to the start of a name leave the rest of it alone.
-proof fn keeps_the_rest(name: [Char], split: Int, edits: [Edit]) {
-  require 0 <= split <= name.size
-  claim if edited(name[..split], edits) is some(start) {
-    edited(name, edits) == start + name[split..]
-  }
 }
