@@ -48,15 +48,17 @@ saved between runs, and a run keeps about 1 KB in memory for each name that's wa
 ## What's proved
 - The edits of every match turn exactly that name into that mark's letters. Printing them is only
   tested.
-- A match is kept out of the cases exactly when its lookup named one of the mark's owners. Reading
-  the service's reply, and comparing holders whatever their case, are only tested.
-- A name that's compared with a mark that it contains is always a match, and the backlog never drops
-  it. That the index picks every mark worth comparing is only tested, against comparing them all.
+- No case has a name whose lookup named one of that mark's owners, and no other name is refused a
+  case. Reading the service's reply, and comparing holders whatever their case, are only tested.
+- A name that's compared with a mark that it contains, as NOTES.md defines that, is always a match,
+  and the backlog never drops it. That the index picks every mark worth comparing is only tested,
+  against comparing them all.
 - A name is only dropped from a full backlog, and no name left waiting has a lower score. The backlog
   loses no other name, and only grows past its limit when all its names have whole marks.
 - The number of close names equals those waiting, being looked up, filed, owned and dropped.
 
 ## What's only tested
 Parsing, which inexact names count as close and their scores, how names are grouped into lookups and
-cases, the rate limit and retries. The whole command is tested on a simulated machine, with failing
-calls and signals, and on a flood of 200,000 names against a real HTTP server.
+cases, passing them between tasks, the rate limit and retries. The whole command is tested on a
+simulated machine, with failing calls and signals, and on a flood of 200,000 names against a real
+HTTP server.

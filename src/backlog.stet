@@ -19,8 +19,11 @@ pub type Backlog {
   claim every entry in @waiting.entries() {
     entry.key.0 == -entry.value.score and entry.key.1 < @arrivals
   }
+  claim every method { @limit == old @limit }
 
 pub fn Backlog.new(limit: Size) -> Backlog {
+  claim result.limit == limit and result.size() == 0
+
   Backlog { limit, waiting: SortedMap.new(), by_mark: SortedSet.new() }
 }
 
