@@ -12,6 +12,9 @@ const initial_code = 128
 pub fn decode(encoded: Str) -> List<Char>? {
   if not encoded.is_ascii() { return none }
   (before, after) = encoded.cut_last('-')
+
+  // The hyphen only ever follows some ASCII, or a name would have two encodings.
+  if before.is_empty() and after is not none { return none }
   digits = after else before
   var chars = if after is none { List<Char>() } else { before.char_list() }
   var at = 0, code = initial_code, position = 0, bias = initial_bias

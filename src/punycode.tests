@@ -15,3 +15,16 @@ test "refuses a number that's cut short, a stray digit and a number that's too l
 test "no label decodes to more characters than it had" (encoded: Text) {
   if decode(encoded) is some(chars) { expect chars.size <= encoded.size }
 }
+
+// A name is only taken once, so a second encoding of it could be registered to hide it.
+test "no two labels decode alike" {
+  expect decode("-80ak6aa92e") is none
+
+  var labels: List<Text> = [""], decoded = Set<List<Char>>()
+  for _ in 0..5 {
+    labels = labels.flat_map(label => "ab9z-".char_list().map(c => "{label}{c}"))
+    for chars in labels.filter_map(label => decode(label)) { expect decoded.add(chars) }
+  }
+
+  expect decoded.size > 1000
+}
