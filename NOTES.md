@@ -23,7 +23,7 @@
 - A mark is compared as its letters and digits in lower case, so the edits for Blue Finch end at
   `bluefinch`. A Punycode name is compared, and edited, as the text that it decodes to.
 - A name has the whole mark if it has those letters in a row, ignoring hyphens, underscores and
-  dots. Accents count, so `cafe` is only a lookalike of Café.
+  dots. Accents count, so `cafe` is only a lookalike of Café. Greek's σ and ς are the same letter.
 - A name's last label is only searched for a mark that has one, such as Stays.com. Otherwise the
   mark Shop would be in every `.shop` name.
 - A mark of up to 3 letters allows no typo, one of up to 10 allows one, and a longer one allows two.

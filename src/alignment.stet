@@ -2,7 +2,7 @@
 // fool a reader cost least, and the words around the mark cost the same however long they are.
 import ./domains { is_separator }
 import ./edits { Step }
-import ./shapes { joined, shape }
+import ./shapes { is_same_letter, joined, shape }
 
 const lookalike_cost = 1
 const swap_cost = 7
@@ -80,7 +80,7 @@ fn each_last_step(
   if name.is_empty() { return }
   (i, j) = (name.size - 1, mark.size - 1)
   if name_shapes[i] == mark_shapes[j] {
-    cost = if name[i] == mark[j] { 0 } else { lookalike_cost }
+    cost = if is_same_letter(name[i], mark[j]) { 0 } else { lookalike_cost }
     offer(Step { kind: :lookalike, taken: 1, given: 1 }, cost)
   } else {
     offer(Step { kind: :wrong_letter, taken: 1, given: 1 }, typo_cost)

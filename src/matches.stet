@@ -3,6 +3,7 @@ import ./alignment
 import ./domains { Domain, is_separator }
 import ./edits { Edit, edited, of_steps }
 import ./marks { Mark }
+import ./shapes { is_same_letter }
 
 const weakest_score = 50
 pub const whole_score = 100
@@ -29,7 +30,12 @@ pub spec fn contains_whole(domain: Domain, mark: Mark) -> Bool {
 }
 
 spec fn occurs_in(part: [Char], whole: [Char]) -> Bool {
-  any at in 0..whole.size - part.size + 1 { whole[at..at + part.size] == part }
+  any at in 0..whole.size - part.size + 1 { spells(whole[at..at + part.size], part) }
+}
+
+spec fn spells(run: [Char], word: [Char]) -> Bool {
+  run.size == word.size
+    and every i, c in run { c == word[i] or (c is 'σ' | 'ς' and word[i] is 'σ' | 'ς') }
 }
 
 // The most that an alignment may cost. A short mark is a typo away from many innocent words.
@@ -59,10 +65,21 @@ fn has_run(letters: [Char], run: [Char]) -> Bool {
   claim result == occurs_in(run, letters)
 
   for at in 0..letters.size - run.size + 1 {
-    if letters[at..at + run.size] == run { return true }
+    if has_same_letters(letters[at..at + run.size], run) { return true }
   }
 
   false
+}
+
+fn has_same_letters(a: [Char], b: [Char]) -> Bool {
+  require a.size == b.size
+  claim result == spells(a, b)
+
+  for i, c in a {
+    if not is_same_letter(c, b[i]) { return false }
+  }
+
+  true
 }
 
 fn inexact_score(cost: Size, letter_count: Int) -> Score? {

@@ -2,6 +2,9 @@
 import unicode
 import ./domains
 
+// Greek has two small sigmas, and which one a capital becomes depends on what follows it.
+pub fn is_same_letter(a: Char, b: Char) -> Bool { a == b or (a is 'σ' | 'ς' and b is 'σ' | 'ς') }
+
 // Two characters look alike if they have the same shape.
 pub fn shape(c: Char) -> Char {
   plain_shape(if domains.is_ascii(c) { c } else { undecorated(c) })
@@ -14,11 +17,11 @@ fn undecorated(c: Char) -> Char {
 }
 
 // Each row has the digits, and the Cyrillic, Greek, Armenian and rarer Latin letters, that pass for
-// one ASCII letter.
+// one ASCII letter. The two sigmas are the same letter, so they have to share a row.
 table plain_shape(c: Char) -> Char {
   '4' or 'а' or 'α' or 'ɑ'        => 'a'
   '8' or 'ь' or 'ɓ'               => 'b'
-  'с' or 'ς'                      => 'c'
+  'с' or 'ς' or 'σ'               => 'c'
   'ԁ' or 'đ' or 'ɗ'               => 'd'
   '3' or 'е' or 'є' or 'ε'        => 'e'
   'ƒ'                             => 'f'

@@ -16,6 +16,13 @@ test "a name can match several marks, or none" {
   expect watchlist.screen(samples.domain("flowers.test")).is_empty()
 }
 
+// In lower case, a capital sigma is ς at the end of a word and σ anywhere else.
+test "a Greek mark is whole with either sigma" {
+  watchlist = Watchlist(samples.mark_list([each("ΟΔΟΣ", "οδοσ")]))
+  name = each("ΟΔΟΣ.test", "ΟΔΟΣshop.test", "ΟΔΟΣ-shop.test", "οδος.test")
+  expect watchlist.screen(samples.domain(name)).map(found => found.score) == [100]
+}
+
 test "the index misses no match" (word: Word, other: Word, slips: Slips, has_prefix: Bool) {
   watchlist = Watchlist(samples.mark_list([samples.spelled(word), samples.spelled(other)]))
   name = samples.misspelled(word, slips)
