@@ -16,6 +16,9 @@ import ./registry { Registry, RemoteRegistry }
 import ./report
 import ./watchlist { Watchlist }
 
+// Only the workers ask the service, and they wait for their turns.
+claim never uses Registry except [pipeline.work_through_backlog]
+
 // How long the report may take after a signal.
 const stop_grace = 1m
 

@@ -6,12 +6,23 @@ import server/scenarios {
 }
 import ./findings { Gap, Registration }
 
+table Trouble | status: Int | pause_seconds: Int? {
+  short_pause | 429         | 2
+  long_pause  | 429         | 30
+  maintenance | 503         | 7
+  broken      | 500         | none
+  redirect    | 307         | none
+  hang_up     | 0           | none
+}
+
 // Acme holds the .org names, and Mallory holds and uses the rest.
 shared type Service {
   batches: List<List<Text>> = [],
   times: List<Moment> = [],
   delay_ms: Int = 0,
-  refusals: Int = 0,
+
+  // How the first requests go. None is a normal answer, and so is every one after these.
+  troubles: List<Trouble?> = [],
 }
 
 Service is Peers {
@@ -20,8 +31,10 @@ Service is Peers {
     query = json.try_decode<Map<Text, List<Text>>>(request.body) else panic("a query is JSON")
     @batches.push(query["names"])
     @times.push(request.at)
-    if @times.size <= @refusals {
-      return FakeResponse { status: 429, headers: [("retry-after", "30")] }
+    if @troubles.get(@times.size - 1) is some(some(trouble)) {
+      var headers: List<(Text, Text)> = [("location", "/lookup")]
+      if trouble.pause_seconds is some(seconds) { headers.push(("retry-after", "{seconds}")) }
+      return FakeResponse { status: trouble.status, headers, delay_ms: @delay_ms }
     }
 
     records = Map.of(query["names"], name => {
@@ -197,10 +210,43 @@ test "slow lookups overlap, and keep to the rate" with scenarios {
 
 test "one refusal pauses every worker, and its retry keeps to the rate" with scenarios {
   with_tool(() => {
-    Peers.refusals = 1
+    Peers.troubles = [:long_pause]
     expect run_command("screen marks --batch 4 --rate 60", input: flood()).exit_code == 0
     expect Peers.times.size == 13 and Peers.times[1] - Peers.times[0] >= 30s
     expect_spacing(1s)
+  })
+}
+
+// A pause starts when the refusal gets back, and a request that's already on its way can't know.
+fn expect_pauses_kept() {
+  times = Peers.times
+  for index, trouble in Peers.troubles.first_items(times.size) {
+    seconds = trouble?.pause_seconds else continue
+    heard = times[index] + Duration.from_ms(Peers.delay_ms)
+    expect not times.any(time => heard < time < heard + Duration.from_seconds(seconds))
+  }
+}
+
+test "workers that all retry at once keep to the rate, and to every pause" with scenarios {
+  run_as_written()
+  with_tool(() => {
+    // The replies are slow enough for every worker to have a lookup under way.
+    Peers.delay_ms = 8500
+    Peers.troubles =
+      List.filled(16, some(each(Trouble.short_pause, :maintenance, :broken, :hang_up)))
+    ran = run_command("screen marks --batch 4 --rate 60 --workers 8", input: flood())
+    expect ran.exit_code == 0 and ran.stdout.contains("36 in cases, 12 held by the mark's owner")
+    expect Peers.times.size == 12 + 16 and Set.of(Peers.batches[..8]).size == 8
+    expect_spacing(1s)
+    expect_pauses_kept()
+  })
+}
+
+test "a redirect isn't followed, since that request would have no turn" with scenarios {
+  run_as_written()
+  with_tool(() => {
+    Peers.troubles = [:redirect]
+    expect run_command("screen marks feed").exit_code == 1 and Peers.times.size == 1
   })
 }
 

@@ -1,11 +1,13 @@
 // Runs the intake and the lookups at the same time. They share only the Desk.
 import io
+import rate_limit
 import semaphore
 import tasks
 import ./desk { Desk, Outcome }
 import ./findings { Finding }
 import ./intake { Intake }
 import ./lookups
+import ./registry { Registry }
 import ./suspects { Suspect }
 import ./watchlist { Watchlist }
 
@@ -57,6 +59,12 @@ fn admit_feed<E>(
 }
 
 fn work_through_backlog<E>(batch_size: BatchSize, announce: fn([Outcome]) fails E) {
+  // Every request to the service has a turn of its own.
+  claim before Registry.look_up(_) {
+    Registry.look_up.calls.size
+      < rate_limit.wait_for_turn.calls.count(call => call.result is not none)
+  }
+
   while next_batch(batch_size) is some(batch) {
     findings = lookups.look_up(batch.map(suspect => suspect.domain.registered))
     announce(Desk.settle(batch, findings))
