@@ -29,6 +29,8 @@ pub fn Backlog.new(limit: Size) -> Backlog {
 
 pub fn Backlog.size(self) -> Size { @waiting.size }
 
+pub spec fn Backlog.names(self) -> [Suspect] { @waiting.entries().map(entry => entry.value) }
+
 spec fn Backlog.holds(self, suspect: Suspect) -> Bool {
   any entry in @waiting.entries() { identical(entry.value, suspect) }
 }
@@ -58,6 +60,12 @@ pub fn Backlog.add(edit self, take suspect: Suspect) -> Suspect? {
     @holds(entry.value) or identical(result, some(entry.value))
   }
 
+  // No name is repeated or made up.
+  claim is_permutation(
+    @names() + (if result is some(dropped) { [dropped] } else { [] }),
+    (old self).names() + [old suspect],
+  )
+
   rank: Rank = (-suspect.score, @arrivals)
   @arrivals += 1
   _ = @by_mark.add((suspect.closest_mark, rank))
@@ -76,9 +84,13 @@ pub fn Backlog.take_batch(edit self, max_size: Size) -> List<Suspect> {
     @holds(entry.value) or any suspect in result { identical(suspect, entry.value) }
   }
 
+  // The batch has only names that were waiting, and they wait no longer.
+  claim is_permutation(result + @names(), (old self).names())
+
   var batch = List<Suspect>()
   while batch.size < max_size and @waiting.first() is some(strongest) {
     invariant batch.size <= max_size and @size() + batch.size == old @size()
+    invariant is_permutation(batch + @names(), (old self).names())
 
     related = if batch.last() is some(last) { @strongest_near(last.closest_mark) } else { none }
     batch.push(@remove(related else strongest.key))
@@ -93,6 +105,8 @@ fn Backlog.strongest_near(self, mark: MarkId) -> Rank? {
 }
 
 fn Backlog.remove(edit self, rank: Rank) -> Suspect {
+  claim is_permutation(@names() + [result], (old self).names())
+
   suspect = @waiting.remove(rank) else panic("every rank in use is a waiting name's")
   _ = @by_mark.remove((suspect.closest_mark, rank))
   suspect

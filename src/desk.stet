@@ -27,7 +27,7 @@ pub data Tally {
 pub type DeskState {
   backlog: Backlog,
   casebook: Casebook,
-  seen: Set<Text>,
+  seen: Set<List<Char>>,
   counts: Tally,
   has_feed_ended: Bool,
 }
@@ -58,24 +58,91 @@ pub fn DeskState.new(backlog_limit: Size) -> DeskState {
   }
 }
 
+// The names that haven't been seen before, and only the first of any that are repeated.
+spec fn new_names(suspects: [Suspect], seen: Set<List<Char>>) -> [Suspect] {
+  last = suspects.last() else return []
+  earlier = suspects[..suspects.size - 1]
+  is_repeat = seen.has(last.domain.chars)
+    or any each in earlier { each.domain.chars == last.domain.chars }
+  new_names(earlier, seen) + if is_repeat { [] } else { [last] }
+}
+
+spec fn times_in(suspects: [Suspect], found: Match) -> Int {
+  suspects.sum(suspect => suspect.matches.count_of(found))
+}
+
+spec fn match_of(outcome: Outcome) -> Match {
+  match outcome {
+    :filed(exhibit) => exhibit.found
+    :owned(found, _) | :dropped(found) => found
+  }
+}
+
 // Puts new names in the backlog, and returns the matches that were dropped to make room.
 pub fn DeskState.admit(edit self, screened: Screened) -> List<Outcome> {
   claim every outcome in result {
     outcome is :dropped(found) and not contains_whole(found.domain.value, found.mark.value)
   }
 
+  // Each match of a new name, and each that was waiting, is now either waiting or in the result.
+  claim every found: Match {
+    times_in(@backlog.names(), found) + result.map(match_of).count_of(found)
+      == times_in((old @backlog).names(), found)
+        + times_in(new_names(screened.suspects, old @seen), found)
+  }
+
+  // A name only counts as seen once it has been offered.
+  claim every name: List<Char> {
+    @seen.has(name)
+      == ((old @seen).has(name)
+        or any suspect in screened.suspects { suspect.domain.chars == name })
+  }
+
   @counts.screened += screened.names
   @counts.malformed += screened.malformed
   var outcomes = List<Outcome>()
-  for suspect in screened.suspects {
-    if not @seen.add(suspect.domain.shown()) { continue }
-    @counts.close += 1
-    dropped = @backlog.add(suspect) else continue
-    @counts.dropped += 1
-    for found in dropped.matches { outcomes.push(:dropped(found)) }
+  for index, suspect in screened.suspects {
+    invariant every name: List<Char> {
+      @seen.has(name)
+        == ((old @seen).has(name)
+          or any each in screened.suspects[..index] { each.domain.chars == name })
+    }
+
+    invariant every found: Match {
+      times_in(@backlog.names(), found) + outcomes.map(match_of).count_of(found)
+        == times_in((old @backlog).names(), found)
+          + times_in(new_names(screened.suspects[..index], old @seen), found)
+    }
+
+    if @seen.add(suspect.domain.chars) { outcomes.append(@enqueue(suspect)) }
   }
 
   changed.wake_all()
+  outcomes
+}
+
+fn DeskState.enqueue(edit self, suspect: Suspect) -> List<Outcome> {
+  claim every found: Match {
+    times_in(@backlog.names(), found) + result.map(match_of).count_of(found)
+      == times_in((old @backlog).names(), found) + suspect.matches.count_of(found)
+  }
+
+  @counts.close += 1
+  dropped = @backlog.add(suspect) else return []
+  @counts.dropped += 1
+  outcomes = dropped.matches.map(found => Outcome.dropped(found))
+  prove identical(outcomes.map(match_of), dropped.matches)
+  prove every found: Match {
+    times_in(@backlog.names() + [dropped], found)
+      == times_in((old @backlog).names() + [suspect], found)
+  } by {
+    permutation_sum(
+      @backlog.names() + [dropped],
+      (old @backlog).names() + [suspect],
+      each => each.matches.count_of(found),
+    )
+  }
+
   outcomes
 }
 
@@ -86,6 +153,9 @@ pub fn DeskState.end_feed(edit self) {
 
 // The caller has to `settle` these names, whatever becomes of their lookup.
 pub fn DeskState.take_batch(edit self, max_size: Size) -> List<Suspect> {
+  claim is_permutation(result + @backlog.names(), (old @backlog).names())
+  claim result.size == min(max_size, old @backlog.size())
+
   batch = @backlog.take_batch(max_size)
   @counts.in_lookup += batch.size
   batch
