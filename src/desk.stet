@@ -2,7 +2,7 @@
 import tasks
 import ./backlog { Backlog }
 import ./cases { Case, Casebook, Exhibit }
-import ./findings { Finding }
+import ./findings { Finding, is_owners }
 import ./matches { Match, contains_whole }
 import ./suspects { Suspect }
 
@@ -11,6 +11,10 @@ pub type Outcome = filed(Exhibit) | owned(Match, Finding) | dropped(Match)
 
 // What screening found in one piece of the feed.
 pub data Screened { names: Size = 0, malformed: Size = 0, suspects: List<Suspect> = [] }
+
+// The names for one lookup. A batch can't be copied or dropped, so every task has to `settle` each
+// one that it takes, exactly once.
+pub unique type Batch { pub readonly suspects: List<Suspect> } must finish
 
 // These count names, however many marks each is close to.
 pub data Tally {
@@ -34,6 +38,11 @@ pub type DeskState {
   // Each close name is counted in exactly one place.
   claim @counts.close
     == @backlog.size() + @counts.in_lookup + @counts.filed + @counts.owned + @counts.dropped
+
+  // The claims on these methods account for every name that moves.
+  claim every pub method except [admit, take_batch] { identical(@backlog, old @backlog) }
+  claim every pub method except [admit] { identical(@seen, old @seen) }
+  claim every pub method except [settle] { identical(@casebook, old @casebook) }
 
 pub shared port Desk = DeskState {
   admit,
@@ -76,6 +85,23 @@ spec fn match_of(outcome: Outcome) -> Match {
     :filed(exhibit) => exhibit.found
     :owned(found, _) | :dropped(found) => found
   }
+}
+
+spec fn finding_of(outcome: Outcome) -> Finding? {
+  match outcome {
+    :filed(exhibit) => exhibit.finding
+    :owned(_, finding) => finding
+    :dropped(_) => none
+  }
+}
+
+spec fn exhibit_of(outcome: Outcome) -> Exhibit? {
+  if outcome is :filed(exhibit) { exhibit } else { none }
+}
+
+spec fn is_rightly_settled(outcome: Outcome) -> Bool {
+  finding_of(outcome) is some(finding)
+    and (outcome is :owned(_, _)) == is_owners(finding, match_of(outcome).mark.value)
 }
 
 // Puts new names in the backlog, and returns the matches that were dropped to make room.
@@ -151,35 +177,66 @@ pub fn DeskState.end_feed(edit self) {
   changed.wake_all()
 }
 
-// The caller has to `settle` these names, whatever becomes of their lookup.
-pub fn DeskState.take_batch(edit self, max_size: Size) -> List<Suspect> {
-  claim is_permutation(result + @backlog.names(), (old @backlog).names())
-  claim result.size == min(max_size, old @backlog.size())
+pub fn DeskState.take_batch(edit self, max_size: Size) -> Batch {
+  claim is_permutation(result.suspects + @backlog.names(), (old @backlog).names())
+  claim result.suspects.size == min(max_size, old @backlog.size())
 
-  batch = @backlog.take_batch(max_size)
-  @counts.in_lookup += batch.size
-  batch
+  suspects = @backlog.take_batch(max_size)
+  @counts.in_lookup += suspects.size
+  Batch { suspects }
 }
 
-pub fn DeskState.settle(edit self, batch: [Suspect], findings: [Finding]) -> List<Outcome> {
-  require findings.size == batch.size
+// Each of these names' matches, with the finding in that name's position.
+spec fn paired(suspects: [Suspect], findings: [Finding]) -> [(Match, Finding?)] {
+  last = suspects.last() else return []
+  at = suspects.size - 1
+  paired(suspects[..at], findings) + last.matches.map(found => (found, findings.get(at)))
+}
 
+pub fn DeskState.settle(edit self, take batch: Batch, findings: [Finding]) -> List<Outcome> {
+  require findings.size == batch.suspects.size
+
+  // Each match gets exactly one outcome, with its own name's finding.
+  claim result.map(outcome => (match_of(outcome), finding_of(outcome)))
+    == paired(old batch.suspects, findings)
+
+  // The owner's names stay out of the casebook, and all of the others go in.
+  claim every outcome in result { is_rightly_settled(outcome) }
+  claim @casebook.exhibits == old @casebook.exhibits + result.filter_map(exhibit_of)
+
+  Batch { suspects } = take batch
   var outcomes = List<Outcome>()
-  for index, suspect in batch {
+  for index, suspect in suspects {
+    invariant outcomes.map(outcome => (match_of(outcome), finding_of(outcome)))
+      == paired(suspects[..index], findings)
+    invariant @casebook.exhibits == old @casebook.exhibits + outcomes.filter_map(exhibit_of)
+
     finding = findings[index]
-    var is_filed = false
-    for found in suspect.matches {
-      if @casebook.file(found, finding) is some(exhibit) {
-        is_filed = true
-        outcomes.push(:filed(exhibit))
-      } else {
-        outcomes.push(:owned(found, finding))
-      }
+    settled = file_matches(edit @casebook, suspect.matches, finding)
+    @counts.in_lookup -= 1
+    if settled.any(outcome => outcome is :filed(_)) {
+      @counts.filed += 1
+    } else {
+      @counts.owned += 1
     }
 
-    @counts.in_lookup -= 1
-    if is_filed { @counts.filed += 1 } else { @counts.owned += 1 }
     if finding is :unconfirmed(:lookup_failed) { @counts.failed_lookups += 1 }
+    outcomes.append(settled)
+  }
+
+  outcomes
+}
+
+fn file_matches(edit casebook: Casebook, matches: [Match], finding: Finding) -> List<Outcome> {
+  claim result.map(outcome => (match_of(outcome), finding_of(outcome)))
+    == matches.map(found => (found, some(finding)))
+  claim every outcome in result { is_rightly_settled(outcome) }
+  claim casebook.exhibits == old casebook.exhibits + result.filter_map(exhibit_of)
+
+  var outcomes = List<Outcome>()
+  for found in matches {
+    filed = casebook.file(found, finding)
+    outcomes.push(if filed is some(exhibit) { :filed(exhibit) } else { :owned(found, finding) })
   }
 
   outcomes

@@ -3,12 +3,11 @@ import io
 import rate_limit
 import semaphore
 import tasks
-import ./desk { Desk, Outcome }
+import ./desk { Batch, Desk, Outcome }
 import ./findings { Finding }
 import ./intake { Intake }
 import ./lookups
 import ./registry { Registry }
-import ./suspects { Suspect }
 import ./watchlist { Watchlist }
 
 pub type BatchSize = Int where it >= 1
@@ -34,7 +33,8 @@ pub fn run<E: Copy>(
     )
 
     leftover = Desk.take_batch(Desk.waiting())
-    announce(Desk.settle(leftover, leftover.map(_ => Finding.unconfirmed(:stopped))))
+    findings = leftover.suspects.map(_ => Finding.unconfirmed(:stopped))
+    announce(Desk.settle(take leftover, findings))
     feed_error
   }
 }
@@ -65,14 +65,22 @@ fn work_through_backlog<E>(batch_size: BatchSize, announce: fn([Outcome]) fails 
       < rate_limit.wait_for_turn.calls.count(call => call.result is not none)
   }
 
-  while next_batch(batch_size) is some(batch) {
-    findings = lookups.look_up(batch.map(suspect => suspect.domain.registered))
-    announce(Desk.settle(batch, findings))
+  // A batch is settled with what the lookup found for its own names.
+  claim before Desk.settle(batch, findings) {
+    last lookups.look_up(names) returned found
+      and found == findings
+      and names == batch.suspects.map(suspect => suspect.domain.registered)
+  }
+
+  loop {
+    batch = next_batch(batch_size) else return
+    findings = lookups.look_up(batch.suspects.map(suspect => suspect.domain.registered))
+    announce(Desk.settle(take batch, findings))
   }
 }
 
 // The names are chosen after the wait for a turn, which gives their relatives time to gather.
-fn next_batch(batch_size: BatchSize) -> List<Suspect>? {
+fn next_batch(batch_size: BatchSize) -> Batch? {
   semaphore.with_permit(NextInLine, () => {
     has_turn = desk.wait_for_names() and lookups.wait_for_turn()
     if has_turn { some(Desk.take_batch(min(batch_size, Desk.waiting()))) } else { none }
