@@ -17,6 +17,9 @@ pub type Case = List<Exhibit> where it.size > 0
 type Party = holder(key: Text) | undisclosed | unconfirmed
 
 pub type Casebook { numbers: Map<(MarkId, Party), Int>, pub readonly exhibits: List<Exhibit> }
+  // Each mark and party has a case number of its own, which all of its exhibits carry.
+  claim every index, entry in @numbers.entry_list() { entry.value == index + 1 }
+  claim every exhibit in @exhibits { @numbers.get(subject_of(exhibit)) == exhibit.case_number }
 
 pub fn Casebook.new() -> Casebook { Casebook { numbers: Map(), exhibits: [] } }
 
@@ -45,13 +48,72 @@ fn party_of(finding: Finding) -> Party {
   }
 }
 
+spec fn subject_of(exhibit: Exhibit) -> (MarkId, Party) {
+  (exhibit.found.mark.id, party_of(exhibit.finding))
+}
+
 // Returns the cases, and the names in each, in the order that an examiner should read them.
 pub fn Casebook.by_urgency(self) -> List<Case> {
+  // Every exhibit is there once.
+  claim every exhibit: Exhibit {
+    result.sum(case => case.count_of(exhibit)) == @exhibits.count_of(exhibit)
+  }
+
+  // The report heads a case with its first exhibit's mark and holder, which are those of the rest.
+  claim every case in result {
+    every exhibit in case { subject_of(exhibit) == subject_of(case[0]) }
+  }
+
+  // One holder's names for a mark are never split between cases.
+  claim every case in result {
+    every exhibit in @exhibits {
+      subject_of(exhibit) != subject_of(case[0]) or case.has(exhibit)
+    }
+  }
+
   ordered = @exhibits.sorted_by(exhibit => (not exhibit.finding.is_in_use(), -exhibit.found.score))
-  var cases = List<Case>()
-  for _, case in ordered.group_by(exhibit => exhibit.case_number) { cases.push(case) }
+  var cases = by_number(ordered)
+  prove every case in cases {
+    every exhibit in case { subject_of(exhibit) == subject_of(case[0]) }
+  }
+
+  spec unsorted = cases
   cases.sort_by_int(case => -count_in_use(case))
+  prove every exhibit: Exhibit {
+    cases.sum(case => case.count_of(exhibit)) == @exhibits.count_of(exhibit)
+  } by {
+    permutation_sum(cases, unsorted, case => case.count_of(exhibit))
+    permutation_count_of(ordered, @exhibits, exhibit)
+  }
+
   cases
+}
+
+fn by_number(exhibits: [Exhibit]) -> List<Case> {
+  claim every exhibit: Exhibit {
+    result.sum(case => case.count_of(exhibit)) == exhibits.count_of(exhibit)
+  }
+
+  claim every case in result {
+    every exhibit in case {
+      exhibit.case_number == case[0].case_number and exhibits.has(exhibit)
+    }
+  }
+
+  claim every case in result {
+    every exhibit in exhibits {
+      exhibit.case_number != case[0].case_number or case.has(exhibit)
+    }
+  }
+
+  groups = exhibits.group_by(exhibit => exhibit.case_number)
+  prove every exhibit: Exhibit {
+    groups.entry_list().sum(entry => entry.value.count_of(exhibit)) == exhibits.count_of(exhibit)
+  } by {
+    sum_by_groups(exhibits, each => each.case_number, groups, each => Int(identical(each, exhibit)))
+  }
+
+  groups.map((_, case) => Case(case))
 }
 
 pub fn count_in_use(case: [Exhibit]) -> Int { case.count(exhibit => exhibit.finding.is_in_use()) }

@@ -245,7 +245,14 @@ fn file_matches(edit casebook: Casebook, matches: [Match], finding: Finding) -> 
 pub fn DeskState.waiting(self) -> Size { @backlog.size() }
 pub fn DeskState.is_drained(self) -> Bool { @has_feed_ended and @backlog.size() == 0 }
 pub fn DeskState.tally(self) -> Tally { @counts }
-pub fn DeskState.cases(self) -> List<Case> { @casebook.by_urgency() }
+
+pub fn DeskState.cases(self) -> List<Case> {
+  claim every exhibit: Exhibit {
+    result.sum(case => case.count_of(exhibit)) == @casebook.exhibits.count_of(exhibit)
+  }
+
+  @casebook.by_urgency()
+}
 
 // Waits until a name needs a lookup. Returns false if none ever will, or if the task is canceled.
 pub fn wait_for_names() -> Bool {
