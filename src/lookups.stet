@@ -31,8 +31,26 @@ pub fn wait_for_turn(is_retry: Bool = false) -> Bool {
 pub fn look_up(names: [Text]) -> List<Finding> {
   claim result.size == names.size
 
+  // Each name gets its own record from the service's last answer, and is unconfirmed if there's
+  // none.
+  claim last Registry.look_up(asked) returned answer and asked == names and match answer {
+    :records(records) | :cut_short(:records(records)) => every at, name in names {
+      reports(result[at], records.get(name))
+    }
+    else => every finding in result { finding is :unconfirmed(:lookup_failed | :stopped) }
+  }
+
   records = fetch_records(names) catch gap { return names.map(_ => Finding.unconfirmed(gap)) }
   names.map(name => finding_in(records, name))
+}
+
+// The finding says what the record does, except that a blank holder is an undisclosed one.
+spec fn reports(finding: Finding, record: Registration?) -> Bool {
+  given = record else return finding is :unconfirmed(:no_record)
+  :confirmed(found) = finding else return false
+  is_blank = given.holder is some(holder) and unicode.trim(holder).is_empty()
+  found.in_use == given.in_use
+    and if is_blank { found.holder is none } else { found.holder == given.holder }
 }
 
 fn finding_in(records: Map<Text, Registration>, name: Str) -> Finding {

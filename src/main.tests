@@ -20,6 +20,7 @@ shared type Service {
   batches: List<List<Text>> = [],
   times: List<Moment> = [],
   delay_ms: Int = 0,
+  other_holders: Map<Text, Text> = Map(),
 
   // How the first requests go. None is a normal answer, and so is every one after these.
   troubles: List<Trouble?> = [],
@@ -37,8 +38,9 @@ Service is Peers {
       return FakeResponse { status: trouble.status, headers, delay_ms: @delay_ms }
     }
 
-    records = Map.of(query["names"], name => {
-      holder = if name.ends_with(".org") { "Acme Ltd" } else { "Mallory" }
+    records = Map.of(query["names"].reversed(), name => {
+      holder = @other_holders.get(name)
+        else if name.ends_with(".org") { "Acme Ltd" } else { "Mallory" }
       (name, Registration { holder, in_use: true })
     })
 
@@ -174,6 +176,58 @@ test "lost output exits with 3" with scenarios {
     process = start_command(each("screen marks feed", "screen marks feed --json"))
     process.close_output()
     expect process.wait_for_exit(1m) == 3
+  })
+}
+
+// Two spellings are of one party if they have the same number. That's written by hand, since the
+// claims about owners use the program's own `holder_key`.
+table Holder       | text: Str               | party: Int {
+  plain            | "Émile Kay Ltd"         | 1
+  capitals         | "ÉMILE KAY LTD"         | 1
+  padded           | " émile kay ltd\u{a0}"  | 1
+  combining_accent | "E\u{301}mile Kay Ltd"  | 1
+  no_accent        | "Emile Kay Ltd"         | 2
+  cyrillic_a       | "Émile K\u{430}y Ltd"   | 3
+  wide_k           | "Émile Ｋay Ltd"        | 4
+  invisible_joiner | "Émile K\u{200d}ay Ltd" | 5
+  no_space         | "ÉmileKay Ltd"          | 6
+  comma            | "Émile Kay, Ltd"        | 7
+  shorter          | "Émile Kay"             | 8
+  longer           | "Émile Kay Ltd 2"       | 9
+}
+
+table Title       | text: Str    | letters: Str {
+  acme            | "Acme"       | "acme"
+  acme_registered | "ACME®"      | "acme"
+  finch           | "Blue Finch" | "bluefinch"
+  finch_hyphen    | "blue-finch" | "bluefinch"
+}
+
+type Rows = List<(Title, Holder)> where 1 <= it.size <= 6
+
+test "a name stays out of a mark's cases just if one of that mark's rows has its holder" (
+  rows: Rows,
+) with scenarios {
+  run_as_written()
+  with_tool(() => {
+    listed = rows.map(((title, owner)) => "{title.text},\"{owner.text}\"\n")
+    scenarios.write_file("marks", "mark,owner\n{listed.join("")}")
+    names = Holder.all.map(holder => "acme-bluefinch.{holder.name}")
+    Peers.other_holders = Map.of(Holder.all, holder => (names[Int(holder)], holder.text))
+    lines = run_command("screen marks --json --batch 5", input: names.join("\n")).stdout.lines()
+
+    for letters, own_rows in rows.group_by(((title, _)) => "{title.letters}") {
+      for holder in Holder.all {
+        is_owner = own_rows.any(((_, owner)) => owner.party == holder.party)
+        about = lines.filter(line => {
+          line.contains("\"name\":\"{names[Int(holder)]}\"")
+            and line.contains("\"mark_letters\":\"{letters}\"")
+        })
+
+        expect about is [line]
+          and line.starts_with(if is_owner { `{"event":"owned"` } else { `{"event":"filed"` })
+      }
+    }
   })
 }
 

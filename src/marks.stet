@@ -25,20 +25,78 @@ data Row is csv.Csv { mark: Title, owner: Owner }
 type Title = Text where not letters_of(it).is_empty(), "needs a letter or a digit"
 type Owner = Text where not unicode.trim(it).is_empty(), "can't be blank"
 
+// A row, in the form that's compared.
+data Listing { title: Text, letters: List<Char>, has_ending: Bool, owner: Text }
+
+spec fn is_about(listing: Listing, mark: Mark) -> Bool {
+  listing.letters == mark.letters and listing.has_ending == mark.has_ending
+}
+
+// Every row's owner reaches that row's mark, and a mark has no other owners.
+spec fn has_listed_owners(marks: [Frozen<Mark>], listings: [Listing]) -> Bool {
+  (every listing in listings {
+    any mark in marks { is_about(listing, mark.value) }
+  })
+    and every mark in marks {
+      mark.owners
+        == listings.filter(listing => is_about(listing, mark.value)).map(listing => listing.owner)
+    }
+}
+
 // Reads CSV with the columns mark and owner. A mark that's repeated has each of its rows' owners.
 pub fn parse(text: Str) -> List<Frozen<Mark>> {
+  claim if succeeds {
+    csv.decode<Row>(text, ',') returns rows and has_listed_owners(result, rows.map(listing_of))
+  }
+
+  // Cases tell marks apart by their ids.
+  claim if succeeds {
+    every position, mark in result { mark.id == position }
+  }
+
   rows = csv.decode<Row>(text, ',') catch e { fail InvalidList { reason: "{e}" } }
   if rows.is_empty() { fail InvalidList { reason: "it has no marks" } }
+  pooled(rows.map(listing_of))
+}
 
-  var marks = List<Frozen<Mark>>()
-  by_spelling = rows.group_by(row => (letters_of(row.mark), looks_like_domain(row.mark)))
-  for (letters, has_ending), group in by_spelling {
-    title = unicode.trim(group[0].mark)
-    owners = group.map(row => holder_key(row.owner))
-    marks.push(Frozen.of(Mark { id: marks.size, title, letters, has_ending, owners }))
+fn listing_of(row: Row) -> Listing {
+  claim result.owner == holder_key(row.owner)
+
+  Listing {
+    title: unicode.trim(row.mark),
+    letters: letters_of(row.mark),
+    has_ending: looks_like_domain(row.mark),
+    owner: holder_key(row.owner),
+  }
+}
+
+fn pooled(listings: [Listing]) -> List<Frozen<Mark>> {
+  claim has_listed_owners(result, listings)
+  claim every position, mark in result { mark.id == position }
+
+  groups = listings.group_by(listing => (listing.letters, listing.has_ending)).entry_list()
+  marks = List.filled_by(groups.size, id => Frozen.of(mark_of(id, groups[id].value)))
+  prove every id, mark in marks { groups[id].key == (mark.letters, mark.has_ending) }
+  prove every id, mark in marks {
+    groups[id].value == listings.filter(listing => is_about(listing, mark.value))
+  } by {
+    filter_same(
+      listings,
+      listing => is_about(listing, mark.value),
+      listing => (listing.letters, listing.has_ending) == groups[id].key,
+    )
+  }
+
+  prove every listing in listings {
+    any group in groups { group.key == (listing.letters, listing.has_ending) }
   }
 
   marks
+}
+
+fn mark_of(id: MarkId, group: [Listing]) -> Mark {
+  Listing { title, letters, has_ending, .. } = group[0]
+  Mark { id, title, letters, has_ending, owners: group.map(listing => listing.owner) }
 }
 
 // Holders are compared whatever their case, but never by resemblance, which a squatter could fake.
