@@ -1,8 +1,10 @@
 // Finds the cheapest way to read a mark in a name. It's an edit distance in which the changes that
 // fool a reader cost least, and the words around the mark cost the same however long they are.
+part proofs/alignment
+
 import ./domains { is_separator }
-import ./edits { Step }
-import ./shapes { is_same_letter, joined, shape }
+import ./edits { Step, are_true_steps, is_true_step, is_typo }
+import ./shapes { has_shape, is_same_letter, joined, shape }
 
 const lookalike_cost = 1
 const swap_cost = 7
@@ -21,16 +23,25 @@ pub fn max_typos(cost: Int) -> Int { cost / min(swap_cost, typo_cost) }
 // Looks for the mark in the first `searched` characters. The steps cover all of the name.
 pub fn align(name: [Char], searched: Size, mark: [Char]) -> Alignment {
   require searched <= name.size
+  claim are_true_steps(name, mark, 0, 0, result.steps)
+  claim swap_cost * result.steps.count(step => is_typo(step.kind)) <= result.cost
 
-  grid = Grid.of(name[..searched], mark)
+  grid = Grid.of(name, searched, mark)
   costs = List.filled_by(searched + 1, end => grid.at(end, mark.size).cost + cost_after(name, end))
   end = costs.find_min_by(cost => cost) else panic("a mark can end somewhere")
   ending_at = end + (name[end..].find('.') else name.size - end)
 
-  var steps = grid.steps_to(end, mark.size)
-  steps.push(Step { kind: :added_words, taken: ending_at - end, given: 0 })
-  steps.push(Step { kind: :ending, taken: name.size - ending_at, given: 0 })
-  Alignment { cost: costs[end], steps }
+  steps = grid.steps_to(end, mark.size)
+  after = [
+    Step { kind: :added_words, taken: ending_at - end, given: 0 },
+    Step { kind: :ending, taken: name.size - ending_at, given: 0 },
+  ]
+  prove are_true_steps(name, mark, end, mark.size, after) by {
+    unfold are_true_steps(name, mark, end, mark.size, after) 3
+  }
+
+  proof true_steps_join(name, mark, 0, 0, steps, after)
+  Alignment { cost: costs[end], steps: steps + after }
 }
 
 fn cost_before(name: [Char], start: Int) -> Size {
@@ -44,29 +55,79 @@ fn cost_after(name: [Char], end: Int) -> Size {
 }
 
 // There's a row for each start of the name, and a column for each start of the mark.
-type Grid { columns: Int, cells: List<Cell> = [] }
+type Grid {
+  columns: Int,
+  cells: List<Cell> = [],
+  name: ProofOnly<List<Char>>,
+  mark: ProofOnly<List<Char>>,
+}
 
-fn Grid.of(name: [Char], mark: [Char]) -> Grid {
-  name_shapes = name.map(shape)
+fn Grid.of(name: [Char], searched: Size, mark: [Char]) -> Grid {
+  require searched <= name.size
+  claim result.is_sound() and result.name == name and result.mark == mark
+
+  name_shapes = name[..searched].map(shape)
   mark_shapes = mark.map(shape)
-  var grid = Grid { columns: mark.size + 1 }
-  grid.cells.reserve((name.size + 1) * grid.columns)
-  for row in 0..=name.size {
-    words = Step { kind: :added_words, taken: row, given: 0 }
-    grid.cells.push(Cell { cost: cost_before(name, row), step: words })
-    for column in 1..=mark.size {
-      var best =
-        grid.extended(row, column, Step { kind: :missing_letter, taken: 0, given: 1 }, typo_cost)
-      each_last_step(name[..row], name_shapes, mark[..column], mark_shapes, (step, cost) => {
-        cell = grid.extended(row, column, step, cost)
-        if cell.cost < best.cost { best = cell }
-      })
+  var grid = Grid { columns: mark.size + 1, name: proof_only(name), mark: proof_only(mark) }
+  grid.cells.reserve((searched + 1) * grid.columns)
+  for row in 0..searched + 1 {
+    invariant grid.cells.size == row * grid.columns
+      and grid.is_sound()
+      and grid.name == name
+      and grid.mark == mark
 
-      grid.cells.push(best)
+    words = Step { kind: :added_words, taken: row, given: 0 }
+    grid.add(row, 0, Cell { cost: cost_before(name, row), step: words })
+    for column in 1..mark.size + 1 {
+      invariant grid.cells.size == row * grid.columns + column
+        and grid.is_sound()
+        and grid.name == name
+        and grid.mark == mark
+
+      grid.add(row, column, grid.cheapest(name[..row], name_shapes, mark[..column], mark_shapes))
     }
   }
 
   grid
+}
+
+fn Grid.add(edit self, row: Int, column: Int, cell: Cell) {
+  proved require 0 <= row and 0 <= column < @columns and @cells.size == row * @columns + column
+  proved require @is_sound()
+    and (@is_sound_cell(row, column, cell)
+      or (row == 0
+        and column == 0
+        and cell.step == Step { kind: :added_words, taken: 0, given: 0 }))
+  claim @is_sound() and identical(self, Grid { ..old self, cells: old @cells + [cell] })
+
+  @cells.push(cell)
+}
+
+// Returns the cell for this much of the name and the mark.
+fn Grid.cheapest(
+  self,
+  name: [Char],
+  name_shapes: [Char],
+  mark: [Char],
+  mark_shapes: [Char],
+) -> Cell {
+  proved require name.is_prefix_of(@name) and mark.is_prefix_of(@mark) and mark.size > 0
+  proved require name.size <= name_shapes.size
+    and every i, c in name { has_shape(c, name_shapes[i]) }
+  proved require mark.size <= mark_shapes.size
+    and every i, c in mark { has_shape(c, mark_shapes[i]) }
+  claim @is_sound_cell(name.size, mark.size, result)
+
+  (row, column) = (name.size, mark.size)
+  var best = @extended(row, column, Step { kind: :missing_letter, taken: 0, given: 1 }, typo_cost)
+  each_last_step(name, name_shapes, mark, mark_shapes, (step, cost) => {
+    invariant @is_sound_cell(row, column, best)
+
+    cell = @extended(row, column, step, cost)
+    if cell.cost < best.cost { best = cell }
+  })
+
+  best
 }
 
 // Offers each step that could take the last of this much of the name, with its cost.
@@ -113,8 +174,25 @@ fn Grid.extended(self, row: Int, column: Int, step: Step, cost: Size) -> Cell {
 }
 
 fn Grid.steps_to(self, last_row: Int, last_column: Int) -> List<Step> {
+  proved require @is_sound() and 0 <= last_row <= @name.size and 0 <= last_column < @columns
+  claim are_true_steps(@name, @mark, 0, 0, result)
+  claim result.sum(step => step.taken) == last_row and result.sum(step => step.given) == last_column
+  claim if @cells.get(last_row * @columns + last_column) is some(last) {
+    swap_cost * result.count(step => is_typo(step.kind)) <= last.cost
+  }
+
   var steps = List<Step>(), row = last_row, column = last_column
   while row > 0 or column > 0 {
+    invariant 0 <= row <= last_row and 0 <= column <= last_column
+    invariant row + steps.sum(step => step.taken) == last_row
+      and column + steps.sum(step => step.given) == last_column
+    invariant are_true_steps(@name, @mark, row, column, steps.reversed())
+    invariant if @cells.get(last_row * @columns + last_column) is some(last) {
+      @cells.get(row * @columns + column) is some(cell)
+        and cell.cost + swap_cost * steps.count(step => is_typo(step.kind)) <= last.cost
+    }
+
+    prove @is_sound_at(row, column)
     step = @at(row, column).step
     steps.push(step)
     row -= step.taken

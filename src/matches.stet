@@ -1,7 +1,7 @@
 // Decides whether a name is close to a mark, and how close.
 import ./alignment
 import ./domains { Domain, is_separator }
-import ./edits { Edit, edited, of_steps }
+import ./edits { Edit, are_true_edits, edited, is_typo, of_steps }
 import ./marks { Mark }
 import ./shapes { is_same_letter }
 
@@ -18,6 +18,11 @@ pub type Match {
 }
   // The edits turn exactly this name into this mark.
   claim edited(@domain.chars, @edits) == @mark.letters
+
+  // Each is of the kind that it says, and there are no more typos than the mark's size allows.
+  claim are_true_edits(@domain.chars, @mark.letters, @edits)
+  claim @score == whole_score
+    or @edits.count(change => is_typo(change.kind)) <= typos_allowed(@mark.letters.size)
 
   // The top score goes to every name that contains the whole mark, and to no other.
   claim (@score == whole_score) == contains_whole(@domain.value, @mark.value)
@@ -36,6 +41,10 @@ spec fn occurs_in(part: [Char], whole: [Char]) -> Bool {
 spec fn spells(run: [Char], word: [Char]) -> Bool {
   run.size == word.size
     and every i, c in run { c == word[i] or (c is 'σ' | 'ς' and word[i] is 'σ' | 'ς') }
+}
+
+spec fn typos_allowed(letter_count: Int) -> Int {
+  if letter_count <= 3 { 0 } else if letter_count <= 10 { 1 } else { 2 }
 }
 
 // The most that an alignment may cost. A short mark is a typo away from many innocent words.

@@ -10,6 +10,24 @@ pub fn shape(c: Char) -> Char {
   plain_shape(if domains.is_ascii(c) { c } else { undecorated(c) })
 }
 
+// They're characters of one shape, or one is a pair that looks like the other.
+pub spec fn look_alike(a: [Char], b: [Char]) -> Bool {
+  if a.size == 1 and b.size == 1 {
+    return shape(a[0]) returns _ and has_shape(b[0], shape(a[0]))
+  }
+
+  passes_for(a, b) or passes_for(b, a)
+}
+
+spec fn passes_for(pair: [Char], single: [Char]) -> Bool {
+  pair.size == 2
+    and single.size == 1
+    and joined(pair[0], pair[1]) is some(letter)
+    and has_shape(single[0], letter)
+}
+
+pub spec fn has_shape(c: Char, shaped: Char) -> Bool { shape(c) returns _ and shape(c) == shaped }
+
 // Removes accents and variations of style, as in é and ａ.
 fn undecorated(c: Char) -> Char {
   parts = unicode.nfkd("{c}").char_list()
