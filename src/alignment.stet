@@ -20,14 +20,31 @@ data Cell { cost: Size, step: Step }
 // How many letters can be swapped, wrong, extra or missing at this cost.
 pub fn max_typos(cost: Int) -> Int { cost / min(swap_cost, typo_cost) }
 
+// The name's first `end` characters finish with the mark's first `size`, apart from separators.
+pub spec fn reaches(name: [Char], end: Int, mark: [Char], size: Int) -> Bool {
+  if size <= 0 { return true }
+  if end <= 0 or end > name.size or size > mark.size { return false }
+  if is_separator(name[end - 1]) { return reaches(name, end - 1, mark, size) }
+  is_same_letter(name[end - 1], mark[size - 1]) and reaches(name, end - 1, mark, size - 1)
+}
+
 // Looks for the mark in the first `searched` characters. The steps cover all of the name.
 pub fn align(name: [Char], searched: Size, mark: [Char]) -> Alignment {
   require searched <= name.size
   claim are_true_steps(name, mark, 0, 0, result.steps)
   claim swap_cost * result.steps.count(step => is_typo(step.kind)) <= result.cost
+  claim every end in 0..searched + 1 {
+    if reaches(name, end, mark, mark.size) { result.cost <= 2 * joined_words_cost }
+  }
 
   grid = Grid.of(name, searched, mark)
   costs = List.filled_by(searched + 1, end => grid.at(end, mark.size).cost + cost_after(name, end))
+  prove every end in 0..searched + 1 {
+    if reaches(name, end, mark, mark.size) { costs[end] <= 2 * joined_words_cost }
+  } by {
+    prove grid.is_sound_at(end, mark.size)
+  }
+
   end = costs.find_min_by(cost => cost) else panic("a mark can end somewhere")
   ending_at = end + (name[end..].find('.') else name.size - end)
 
@@ -93,11 +110,7 @@ fn Grid.of(name: [Char], searched: Size, mark: [Char]) -> Grid {
 
 fn Grid.add(edit self, row: Int, column: Int, cell: Cell) {
   proved require 0 <= row and 0 <= column < @columns and @cells.size == row * @columns + column
-  proved require @is_sound()
-    and (@is_sound_cell(row, column, cell)
-      or (row == 0
-        and column == 0
-        and cell.step == Step { kind: :added_words, taken: 0, given: 0 }))
+  proved require @is_sound() and @is_sound_cell(row, column, cell) and @is_cheap(row, column, cell)
   claim @is_sound() and identical(self, Grid { ..old self, cells: old @cells + [cell] })
 
   @cells.push(cell)
@@ -116,9 +129,11 @@ fn Grid.cheapest(
     and every i, c in name { has_shape(c, name_shapes[i]) }
   proved require mark.size <= mark_shapes.size
     and every i, c in mark { has_shape(c, mark_shapes[i]) }
-  claim @is_sound_cell(name.size, mark.size, result)
+  proved require @is_sound()
+  claim @is_sound_cell(name.size, mark.size, result) and @is_cheap(name.size, mark.size, result)
 
   (row, column) = (name.size, mark.size)
+  prove row == 0 or (@is_sound_at(row - 1, column) and @is_sound_at(row - 1, column - 1))
   var best = @extended(row, column, Step { kind: :missing_letter, taken: 0, given: 1 }, typo_cost)
   each_last_step(name, name_shapes, mark, mark_shapes, (step, cost) => {
     invariant @is_sound_cell(row, column, best)

@@ -1,5 +1,7 @@
 // Decides whether a name is close to a mark, and how close.
-import ./alignment
+part proofs/matches
+
+import ./alignment { reaches }
 import ./domains { Domain, is_separator }
 import ./edits { Edit, are_true_edits, edited, is_typo, of_steps }
 import ./marks { Mark }
@@ -21,8 +23,8 @@ pub type Match {
 
   // Each is of the kind that it says, and there are no more typos than the mark's size allows.
   claim are_true_edits(@domain.chars, @mark.letters, @edits)
-  claim @score == whole_score
-    or @edits.count(change => is_typo(change.kind)) <= typos_allowed(@mark.letters.size)
+  claim @edits.count(change => is_typo(change.kind))
+    <= if @score == whole_score { 0 } else { typos_allowed(@mark.letters.size) }
 
   // The top score goes to every name that contains the whole mark, and to no other.
   claim (@score == whole_score) == contains_whole(@domain.value, @mark.value)
@@ -66,6 +68,7 @@ pub fn compare(domain: Frozen<Domain>, mark: Frozen<Mark>) -> Match? {
   searched = if mark.has_ending { domain.chars.size } else { domain.ending_at }
   best = alignment.align(domain.chars, searched, mark.letters)
   is_whole = has_run(domain.chars[..searched].filter(c => not is_separator(c)), mark.letters)
+  proof whole_mark_is_reached(domain.chars, searched, mark.letters)
   score = if is_whole { whole_score } else { try inexact_score(best.cost, mark.letters.size) }
   Match { domain, mark, score, edits: of_steps(domain.chars, mark.letters, best.steps) }
 }

@@ -7,7 +7,9 @@ pub fn is_same_letter(a: Char, b: Char) -> Bool { a == b or (a is 'σ' | 'ς' an
 
 // Two characters look alike if they have the same shape.
 pub fn shape(c: Char) -> Char {
-  plain_shape(if domains.is_ascii(c) { c } else { undecorated(c) })
+  claim if c is 'σ' | 'ς' { result == 'c' }
+
+  plain_shape(if domains.is_ascii(c) or c is 'σ' | 'ς' { c } else { undecorated(c) })
 }
 
 // They're characters of one shape, or one is a pair that looks like the other.

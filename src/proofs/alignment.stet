@@ -4,14 +4,20 @@ part of alignment
 // The cell's step is true, and its cost pays for any typo.
 spec fn Grid.is_sound_cell(self, row: Int, column: Int, cell: Cell) -> Bool {
   step = cell.step
+  if row == 0 and column == 0 { return true }
   is_true_step(@name, @mark, row - step.taken, column - step.given, step)
     and @cells.get((row - step.taken) * @columns + column - step.given) is some(previous)
     and previous.cost + swap_cost * Int(is_typo(step.kind)) <= cell.cost
 }
 
+// If this much of the mark is there exactly, only the words before it cost anything.
+spec fn Grid.is_cheap(self, row: Int, column: Int, cell: Cell) -> Bool {
+  not reaches(@name, row, @mark, column) or cell.cost <= joined_words_cost
+}
+
 spec fn Grid.is_sound_at(self, row: Int, column: Int) -> Bool {
   if @cells.get(row * @columns + column) is some(cell) {
-    @is_sound_cell(row, column, cell)
+    @is_sound_cell(row, column, cell) and @is_cheap(row, column, cell)
   } else {
     true
   }
