@@ -1,4 +1,5 @@
 import random
+import ./plain
 import ./samples { Letter, Slip, Slips, Word }
 
 // Returns how many marks the name matched.
@@ -57,4 +58,89 @@ test "the index misses no match for a mark of any length" {
   }
 
   expect match_count > 50
+}
+
+// Returns the title and score of each match. The titles have to be spelled as their letters are.
+fn expect_plain_scores(watchlist: Watchlist, stem: Str) -> List<(Text, Int)> {
+  expected = watchlist.marks.filter_map(mark => (mark.title, try plain.score(stem, mark.title)))
+  found = watchlist.screen(samples.domain("{stem}.test"))
+  expect found.map(each => (each.mark.title, Int(each.score))) == expected
+  expected
+}
+
+fn every_word(alphabet: Str, max_size: Int) -> List<Text> {
+  if max_size == 0 { return [] }
+  letters = alphabet.char_list().map(c => "{c}")
+  letters + every_word(alphabet, max_size - 1).flat_map(word => letters.map(c => "{word}{c}"))
+}
+
+test "every short slip, at either end of a mark or inside it, scores as in a plain search" {
+  (before, after) = each(("", ""), ("", "odo"), ("odo", ""), ("od", "do"))
+  titles = every_word("rnm", 3).map(word => "{before}{word}{after}")
+  watchlist = Watchlist(samples.mark_list(titles.map(title => title[..])))
+  for word in every_word("rnm-", 3) { _ = expect_plain_scores(watchlist, "{before}{word}{after}") }
+}
+
+// Each mark after the first keeps a start of an earlier one, so they share much of the index.
+fn related_words(edit rng: random.Rng, count: Int) -> List<Word> {
+  var words = List<Word>()
+  for _ in 0..count {
+    size = 1 + rng.below(16)
+    var word = if rng.choice(words) is some(earlier) {
+      copy earlier.first_items(rng.below(size + 1))
+    } else {
+      List<Letter>()
+    }
+
+    while word.size < size { word.push(random_letter(edit rng)) }
+    words.push(word)
+  }
+
+  words
+}
+
+test "among many marks that start alike, a name gets the scores that a plain search gives" {
+  var rng = random.new(each(0..8)), inexact_count = 0
+  words = related_words(edit rng, 60)
+  watchlist =
+    Watchlist(samples.mark_list(words.map(word => samples.spelled(word)).map(text => text[..])))
+  for word in words {
+    name = samples.misspelled(word, List.filled_by(rng.below(4), _ => random_slip(edit rng)))
+    (before, after) = (["", "my", "my-"][rng.below(3)], ["", "up", "-up"][rng.below(3)])
+    expected = expect_plain_scores(watchlist, "{before}{name.trim_suffix(".test")}{after}")
+    inexact_count += expected.count(((title, score)) => title.char_count() > 3 and score < 100)
+  }
+
+  expect inexact_count > 20
+}
+
+// Every way to make one typo that starts at this letter.
+fn typos_at(letters: [Char], at: Int) -> List<List<Char>> {
+  (before, letter, rest) = (letters[..at], letters[at], letters[at + 1..])
+  var typos: List<List<Char>> = [
+    before + rest,
+    before + ['x'] + rest,
+    before + [letter, 'x'] + rest,
+  ]
+  if rest.first() is some(next) { typos.push(before + [next, letter] + rest[1..]) }
+  typos
+}
+
+test "a mark is found through any typos that its size allows, and through no more" {
+  size = each(3..=16)
+  mark = "abcdefghjkmopqst"[..size]
+  watchlist = Watchlist(samples.mark_list([mark]))
+  for at in 0..size {
+    for once in typos_at(mark.char_list(), at) {
+      if domains.text_of(once).contains(mark) { continue }  // A letter at the end is an added word.
+      expect is_close(watchlist, once) == (size > 3)
+      for earlier in 0..at - 1 {
+        for twice in typos_at(once, earlier) { expect is_close(watchlist, twice) == (size > 10) }
+      }
+    }
+  }
+}
+
+fn is_close(watchlist: Watchlist, stem: [Char]) -> Bool {
+  not watchlist.screen(samples.domain("{domains.text_of(stem)}.test")).is_empty()
 }

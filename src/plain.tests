@@ -1,0 +1,70 @@
+// A slow and obvious way to score a name, for the tests to compare with. It shares no code and no
+// numbers with the program, and only knows the lookalikes among the letters that the tests draw.
+
+const lookalikes: List<(Text, Text)> = [
+  ("rn", "m"),
+  ("vv", "w"),
+  ("cl", "d"),
+  ("0", "o"),
+  ("ñ", "n"),
+]
+
+// By the mark's size. Longer marks have the last one.
+const limits: List<Int> = [0, 1, 1, 3, 8, 9, 11, 11, 13, 13, 13, 20]
+
+// `stem` is a name without its ending, and has no dot.
+pub fn score(stem: Str, mark: Str) -> Int? {
+  if stem.replace("-", "").contains(mark) { return 100 }
+
+  limit = limits[min(mark.char_count(), limits.size - 1)]
+  var costs = List<Int>(), before = "", rest = "{stem}"
+  loop {
+    cost = if before == "" { 0 } else if before.ends_with("-") { 1 } else { 2 }
+    read(rest, mark, cost, limit, false, edit costs)
+    if rest == "" { break }
+    before.add(first(rest))
+    rest = "{after(rest)}"
+  }
+
+  99 - 49 * (try costs.min()) / limit
+}
+
+// Adds the cost of every way to read the rest of the mark here that's within the limit.
+fn read(name: Str, mark: Str, cost: Int, limit: Int, has_begun: Bool, edit costs: List<Int>) {
+  if cost > limit { return }
+  if has_begun and name != "" {
+    read(after(name), mark, cost + if first(name) == "-" { 0 } else { 8 }, limit, true, edit costs)
+  }
+
+  if mark == "" {
+    total = cost + if name == "" { 0 } else if first(name) == "-" { 1 } else { 2 }
+    if total <= limit { costs.push(total) }
+    return
+  }
+
+  read(name, after(mark), cost + 8, limit, true, edit costs)
+  if name == "" { return }
+
+  read(
+    after(name),
+    after(mark),
+    cost + if first(name) == first(mark) { 0 } else { 8 },
+    limit,
+    true,
+    edit costs,
+  )
+  if after(mark) != "" and name.strip_prefix("{first(after(mark))}{first(mark)}") is some(rest) {
+    read(rest, after(after(mark)), cost + 7, limit, true, edit costs)
+  }
+
+  for (one, other) in lookalikes {
+    for (seen, meant) in [(one[..], other[..]), (other[..], one[..])] {
+      if name.strip_prefix(seen) is some(rest) and mark.strip_prefix(meant) is some(left) {
+        read(rest, left, cost + 1, limit, true, edit costs)
+      }
+    }
+  }
+}
+
+fn first(text: Str) -> Str { text[..text.char_list()[0].utf8_size()] }
+fn after(text: Str) -> Str { text[first(text).size..] }
