@@ -4,6 +4,7 @@ import io
 import tasks
 import ./desk { Screened }
 import ./domains { Problem }
+import ./matches { contains_whole }
 import ./suspects { Suspect }
 import ./watchlist { Watchlist }
 
@@ -51,6 +52,19 @@ fn screen_lines(lines: [List<u8>], watchlist: Watchlist) -> List<Verdict> {
 }
 
 fn screen_line(line: [u8], watchlist: Watchlist) -> Verdict {
+  // A name is passed on with a match for every mark that it contains.
+  claim if not line.trim().is_empty() and line.trim()[0] != '#' {
+    if domains.parse(line) returns domain {
+      every mark in watchlist.marks {
+        if contains_whole(domain, mark.value) {
+          result is :close(suspect)
+            and suspect.domain.value == domain
+            and any found in suspect.matches { found.mark == mark }
+        }
+      }
+    }
+  }
+
   if line.trim() is [] | ['#', ..] { return :no_name }
   domain = Frozen.of(domains.parse(line) catch problem { return :malformed(problem) })
   :close(Suspect.of(domain, watchlist.screen(domain)) else return :unrelated)

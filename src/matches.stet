@@ -33,14 +33,18 @@ pub type Match {
 // label only counts if the mark has one too, or a mark such as Shop would be in every .shop name.
 pub spec fn contains_whole(domain: Domain, mark: Mark) -> Bool {
   searched = if mark.has_ending { domain.chars[..] } else { domain.chars[..domain.ending_at] }
-  occurs_in(mark.letters, searched.filter(c => c != '-' and c != '_' and c != '.'))
+  occurs_in(mark.letters, letters_in(searched))
+}
+
+pub spec fn letters_in(name: [Char]) -> [Char] {
+  name.filter(c => c != '-' and c != '_' and c != '.')
 }
 
 spec fn occurs_in(part: [Char], whole: [Char]) -> Bool {
   any at in 0..whole.size - part.size + 1 { spells(whole[at..at + part.size], part) }
 }
 
-spec fn spells(run: [Char], word: [Char]) -> Bool {
+pub spec fn spells(run: [Char], word: [Char]) -> Bool {
   run.size == word.size
     and every i, c in run { c == word[i] or (c is 'σ' | 'ς' and word[i] is 'σ' | 'ς') }
 }

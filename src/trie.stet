@@ -20,6 +20,12 @@ pub fn Trie.new() -> Trie { Trie { nodes: [Node {}] } }
 // The word has been added for this mark.
 pub spec fn Trie.holds(self, word: [Char], mark: MarkId) -> Bool { @leads_to(0, word, mark) }
 
+pub spec fn Trie.holds_all_of(self, other: Trie) -> Bool {
+  every word: List<Char>, mark: MarkId {
+    if other.holds(word, mark) { @holds(word, mark) }
+  }
+}
+
 // Shapes beyond a to z share bits, so a search may find too much, but never too little.
 fn branch_bit(shape: Char) -> u64 {
   claim result != 0 and (result & (result -% 1)) == 0
@@ -42,10 +48,7 @@ fn Trie.grandchild(self, parent: Size, first: Char, second: Char) -> Size? {
 }
 
 pub fn Trie.add(edit self, word: [Char], mark: MarkId) {
-  claim @holds(word, mark)
-  claim every other: List<Char>, id: MarkId {
-    if (old self).holds(other, id) { @holds(other, id) }
-  }
+  claim @holds(word, mark) and @holds_all_of(old self)
 
   var node: Size = 0
   for at, shape in word {

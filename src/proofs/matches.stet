@@ -1,8 +1,6 @@
 // Why the alignment sees every whole mark, and so explains it with no typo.
 part of matches
 
-spec fn letters_in(name: [Char]) -> [Char] { name.filter(c => c != '-' and c != '_' and c != '.') }
-
 proof fn whole_mark_is_reached(name: [Char], searched: Int, mark: [Char]) {
   require 0 <= searched <= name.size
   claim if occurs_in(mark, letters_in(name[..searched])) {
