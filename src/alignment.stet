@@ -39,11 +39,6 @@ pub fn align(name: [Char], searched: Size, mark: [Char]) -> Alignment {
 
   grid = Grid.of(name, searched, mark)
   costs = List.filled_by(searched + 1, end => grid.at(end, mark.size).cost + cost_after(name, end))
-  prove every end in 0..searched + 1 {
-    if reaches(name, end, mark, mark.size) { costs[end] <= 2 * joined_words_cost }
-  } by {
-    prove grid.is_sound_at(end, mark.size)
-  }
 
   end = costs.find_min_by(cost => cost) else panic("a mark can end somewhere")
   ending_at = end + (name[end..].find('.') else name.size - end)
@@ -53,9 +48,6 @@ pub fn align(name: [Char], searched: Size, mark: [Char]) -> Alignment {
     Step { kind: :added_words, taken: ending_at - end, given: 0 },
     Step { kind: :ending, taken: name.size - ending_at, given: 0 },
   ]
-  prove are_true_steps(name, mark, end, mark.size, after) by {
-    unfold are_true_steps(name, mark, end, mark.size, after) 3
-  }
 
   proof true_steps_join(name, mark, 0, 0, steps, after)
   Alignment { cost: costs[end], steps: steps + after }
@@ -88,19 +80,12 @@ fn Grid.of(name: [Char], searched: Size, mark: [Char]) -> Grid {
   var grid = Grid { columns: mark.size + 1, name: proof_only(name), mark: proof_only(mark) }
   grid.cells.reserve((searched + 1) * grid.columns)
   for row in 0..searched + 1 {
-    invariant grid.cells.size == row * grid.columns
-      and grid.is_sound()
-      and grid.name == name
-      and grid.mark == mark
+    // A cell only depends on earlier ones, so adding more leaves it sound.
+    invariant grid.cells.size == row * grid.columns and grid.is_sound()
 
     words = Step { kind: :added_words, taken: row, given: 0 }
     grid.add(row, 0, Cell { cost: cost_before(name, row), step: words })
     for column in 1..mark.size + 1 {
-      invariant grid.cells.size == row * grid.columns + column
-        and grid.is_sound()
-        and grid.name == name
-        and grid.mark == mark
-
       grid.add(row, column, grid.cheapest(name[..row], name_shapes, mark[..column], mark_shapes))
     }
   }

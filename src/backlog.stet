@@ -89,7 +89,6 @@ pub fn Backlog.take_batch(edit self, max_size: Size) -> List<Suspect> {
 
   var batch = List<Suspect>()
   while batch.size < max_size and @waiting.first() is some(strongest) {
-    invariant batch.size <= max_size and @size() + batch.size == old @size()
     invariant is_permutation(batch + @names(), (old self).names())
 
     related = if batch.last() is some(last) { @strongest_near(last.closest_mark) } else { none }

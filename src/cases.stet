@@ -77,14 +77,7 @@ pub fn Casebook.by_urgency(self) -> List<Case> {
     every exhibit in case { subject_of(exhibit) == subject_of(case[0]) }
   }
 
-  spec unsorted = cases
   cases.sort_by_int(case => -count_in_use(case))
-  prove every exhibit: Exhibit {
-    cases.sum(case => case.count_of(exhibit)) == @exhibits.count_of(exhibit)
-  } by {
-    permutation_sum(cases, unsorted, case => case.count_of(exhibit))
-    permutation_count_of(ordered, @exhibits, exhibit)
-  }
 
   cases
 }

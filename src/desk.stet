@@ -158,16 +158,6 @@ fn DeskState.enqueue(edit self, suspect: Suspect) -> List<Outcome> {
   @counts.dropped += 1
   outcomes = dropped.matches.map(found => Outcome.dropped(found))
   prove identical(outcomes.map(match_of), dropped.matches)
-  prove every found: Match {
-    times_in(@backlog.names() + [dropped], found)
-      == times_in((old @backlog).names() + [suspect], found)
-  } by {
-    permutation_sum(
-      @backlog.names() + [dropped],
-      (old @backlog).names() + [suspect],
-      each => each.matches.count_of(found),
-    )
-  }
 
   outcomes
 }

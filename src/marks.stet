@@ -76,7 +76,6 @@ fn pooled(listings: [Listing]) -> List<Frozen<Mark>> {
 
   groups = listings.group_by(listing => (listing.letters, listing.has_ending)).entry_list()
   marks = List.filled_by(groups.size, id => Frozen.of(mark_of(id, groups[id].value)))
-  prove every id, mark in marks { groups[id].key == (mark.letters, mark.has_ending) }
   prove every id, mark in marks {
     groups[id].value == listings.filter(listing => is_about(listing, mark.value))
   } by {
@@ -85,10 +84,6 @@ fn pooled(listings: [Listing]) -> List<Frozen<Mark>> {
       listing => is_about(listing, mark.value),
       listing => (listing.letters, listing.has_ending) == groups[id].key,
     )
-  }
-
-  prove every listing in listings {
-    any group in groups { group.key == (listing.letters, listing.has_ending) }
   }
 
   marks

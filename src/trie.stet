@@ -58,18 +58,11 @@ pub fn Trie.add(edit self, word: [Char], mark: MarkId) {
     node = @child(node, shape) else @add_child(node, shape)
     proof extension_keeps_path(before, self, 0, word[..at])
     proof path_grows(self, 0, word[..at], shape)
-    prove word[..at + 1] == word[..at] + [shape]
   }
 
   spec unmarked = self
   @nodes[node].marks.push(mark)
-  prove @extends(unmarked)
   proof extension_keeps_path(unmarked, self, 0, word)
-  prove every other: List<Char>, id: MarkId {
-    if (old self).holds(other, id) { @holds(other, id) }
-  } by {
-    extension_keeps_path(old self, self, 0, other)
-  }
 }
 
 fn Trie.add_child(edit self, parent: Size, shape: Char) -> Size {
@@ -97,12 +90,7 @@ pub fn Trie.search(self, name: [Char], allows_typo: Bool, edit found: List<MarkI
   claim (old found).is_prefix_of(found)
   claim every start in 0..name.size { @are_found(0, name[start..], found) }
 
-  for start in 0..name.size {
-    invariant (old found).is_prefix_of(found)
-    invariant every earlier in 0..start { @are_found(0, name[earlier..], found) }
-
-    @walk(0, name[start..], allows_typo, edit found)
-  }
+  for start in 0..name.size { @walk(0, name[start..], allows_typo, edit found) }
 }
 
 // This has to allow every step that the alignment module does.

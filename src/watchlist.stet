@@ -23,10 +23,6 @@ pub fn Watchlist.new(take marks: List<Frozen<Mark>>) -> Watchlist {
 
   var without_typos = Trie(), within_one_typo = Trie()
   for id, mark in marks {
-    invariant every earlier in 0..id {
-      is_indexed(without_typos, within_one_typo, shapes_of(marks[earlier].letters), earlier)
-    }
-
     word = mark.letters.map(shape)
     prove word == shapes_of(mark.letters)
     add_word(edit without_typos, edit within_one_typo, word, id)
@@ -41,7 +37,6 @@ fn add_word(edit without_typos: Trie, edit within_one_typo: Trie, word: [Char], 
   claim without_typos.holds_all_of(old without_typos)
     and within_one_typo.holds_all_of(old within_one_typo)
 
-  prove word[..word.size] == word
   match alignment.max_typos(max_cost(word.size)) {
     0 => without_typos.add(word, id)
     1 => within_one_typo.add(word, id)
@@ -94,7 +89,6 @@ pub fn Watchlist.screen(self, domain: Frozen<Domain>) -> List<Match> {
 
   var matches = List<Match>()
   for at, id in candidates {
-    invariant every found in matches { found.domain == domain and @marks.has(found.mark) }
     invariant every done, mark in @marks {
       if contains_whole(domain.value, mark.value) and candidates[..at].has(done) {
         any found in matches { found.mark == mark }

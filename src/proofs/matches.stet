@@ -10,11 +10,7 @@ proof fn whole_mark_is_reached(name: [Char], searched: Int, mark: [Char]) {
   decreases searched
 
   last_letters_are_reached(name, searched, mark, mark.size)
-  if searched > 0 {
-    whole_mark_is_reached(name, searched - 1, mark)
-    prove letters_in(name[..searched])
-      == letters_in(name[..searched - 1]) + letters_in([name[searched - 1]])
-  }
+  if searched > 0 { whole_mark_is_reached(name, searched - 1, mark) }
 }
 
 proof fn last_letters_are_reached(name: [Char], end: Int, mark: [Char], size: Int) {
@@ -28,7 +24,6 @@ proof fn last_letters_are_reached(name: [Char], end: Int, mark: [Char], size: In
   decreases end
 
   if end > 0 and size > 0 {
-    prove letters == letters_in(name[..end - 1]) + letters_in([name[end - 1]])
     last_letters_are_reached(name, end - 1, mark, size)
     last_letters_are_reached(name, end - 1, mark, size - 1)
   }

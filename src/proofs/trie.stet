@@ -92,7 +92,6 @@ proof fn new_branch_shifts(branches: u64, bit: u64, other: u64) {
       and ((branches | bit) & (other -% 1)) == (below_other | bit) by bits
     new_branch_counts(below_other, bit)
   } else {
-    prove (below_other & ~below_bit) == 0 by bits
     prove (branches & other) == 0 or below_other != below_bit by bits
     subset_has_fewer_ones(below_other, below_bit)
     prove ((branches | bit) & (other -% 1)) == below_other by bits

@@ -28,13 +28,9 @@ proof fn whole_mark_is_found(watchlist: Watchlist, domain: Domain, id: MarkId, f
 
   mark = watchlist.marks[id].letters
   letters = letters_in(domain.chars)
-  prove letters
-    == letters_in(domain.chars[..domain.ending_at]) + letters_in(domain.chars[domain.ending_at..])
-  prove any at in 0..letters.size - mark.size + 1 { spells(letters[at..at + mark.size], mark) }
   prove every at in 0..letters.size - mark.size + 1 {
     if spells(letters[at..at + mark.size], mark) { found.has(id) }
   } by {
-    prove every i in 0..mark.size { shape_of(letters[at + i]) == shape_of(mark[i]) }
     prove every size in 1..mark.size + 1 { name[at..][..size] == shapes_of(mark)[..size] }
   }
 }
