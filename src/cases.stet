@@ -78,7 +78,6 @@ pub fn Casebook.by_urgency(self) -> List<Case> {
   }
 
   cases.sort_by_int(case => -count_in_use(case))
-
   cases
 }
 
@@ -106,7 +105,15 @@ fn by_number(exhibits: [Exhibit]) -> List<Case> {
     sum_by_groups(exhibits, each => each.case_number, groups, each => Int(identical(each, exhibit)))
   }
 
-  groups.map((_, case) => Case(case))
+  spec all = groups.entry_list().map(entry => entry.value)
+  var cases = List<Case>()
+  for _, case in take groups {
+    invariant cases == all[..cases.size]
+
+    cases.push(case)
+  }
+
+  cases
 }
 
 pub fn count_in_use(case: [Exhibit]) -> Int { case.count(exhibit => exhibit.finding.is_in_use()) }
