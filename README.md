@@ -46,19 +46,41 @@ On four cores, a million names took 13 s against 1,000 marks, and 38 s against 1
 saved between runs, and a run keeps about 1 KB in memory for each name that's waiting or in a case.
 
 ## What's proved
-- The edits of every match turn exactly that name into that mark's letters. Printing them is only
-  tested.
-- No case has a name whose lookup named one of that mark's owners, and no other name is refused a
-  case. Reading the service's reply, and comparing holders whatever their case, are only tested.
-- A name that's compared with a mark that it contains, as NOTES.md defines that, is always a match,
-  and the backlog never drops it. That the index picks every mark worth comparing is only tested,
-  against comparing them all.
-- A name is only dropped from a full backlog, and no name left waiting has a lower score. The backlog
-  loses no other name, and only grows past its limit when all its names have whole marks.
-- The number of close names equals those waiting, being looked up, filed, owned and dropped.
+Each item ends with where its proof stops. What lies beyond is only tested.
+
+- **Edits.** A match's edits turn exactly that name into that mark's letters. Each is of the kind
+  that it says: a swap is a swap, and added words lie outside the mark. A match has no more typos
+  than NOTES.md allows, and none if the name has the whole mark. The proof takes the program's word
+  for which characters look alike or are separators, and stops before printing.
+- **Whole marks.** A line whose name contains a listed mark, as NOTES.md defines that, gets a match
+  for that mark, however many marks there are. The backlog never drops a name with such a match. The
+  proof starts from the parsed name and the mark's letters, and doesn't cover splitting the feed
+  into lines or carrying the results from the cores to the backlog.
+- **Owners.** Each mark has the owners in its rows of the CSV, and no others. Each name is settled
+  with its own record from the service's answer. No case has a name whose record names one of that
+  mark's owners, and no other name is refused a case. The proof starts from the decoded CSV and
+  JSON, and takes the program's word for which spellings are the same holder or the same mark.
+- **The backlog.** A name is only dropped from a full backlog, and no name left waiting has a lower
+  score. It only grows past its limit when all its names have whole marks.
+- **Nothing is lost or repeated.** Each new close name that's handed to the backlog either waits or
+  is reported as dropped. A lookup takes only names that were waiting, and they wait no longer. Each
+  of their matches gets one outcome, and the compiler refuses code that would lose a batch or settle
+  it twice. The cases have each filed match once, with the others for its mark and holder. The
+  number of close names equals those waiting, being looked up, filed, owned and dropped. These are
+  proved of each step, and not that a run goes on until the backlog is empty, or prints it all.
+- **The rate limit.** Only the workers ask the service, and none makes more requests, retries
+  included, than the turns that it has had from the limiter. The proof doesn't cover how far apart
+  those turns are, or pauses.
 
 ## What's only tested
-Parsing, which inexact names count as close and their scores, how names are grouped into lookups and
-cases, passing them between tasks, the rate limit and retries. The whole command is tested on a
-simulated machine, with failing calls and signals, and on a flood of 200,000 names against a real
-HTTP server.
+- Which inexact names count as close, their scores, and that the index finds them. These are
+  compared with a plain search that shares no code with the program, among many similar marks.
+- Which holders are the same, from the CSV and the reply to the output, by a hand-written table.
+- The time between requests, and pauses, with up to eight workers and generated refusals and delays.
+  The spacing is of requests as they're sent, with a tenth to spare (at most 1 s) for the network.
+- Parsing, printing, the table of lookalikes, which names share a lookup, and the order of cases.
+- The whole command, on a simulated machine with failing calls and signals, and on a flood of
+  200,000 names against a real HTTP server.
+
+Indexes, sums and a few preconditions that aren't proved safe are checked at run time, and a failed
+check ends the run.
