@@ -1,9 +1,13 @@
 #!/usr/bin/env python3
 """Times the built program's requests as they reach a real lookup service. Unlike the simulated one,
 this keeps its connections open, so it also sees what the HTTP client sends of its own accord."""
+import concurrent.futures
 import http.server
+import itertools
 import json
 import os
+import socket
+import struct
 import subprocess
 import threading
 import time
@@ -21,22 +25,36 @@ class Registry(http.server.BaseHTTPRequestHandler):
         answer = next(self.server.answers, Registry.records)
         answer(self, names)
 
-    def records(self, names):
-        records = {name: {"holder": "Mallory", "in_use": True} for name in names}
-        body = json.dumps({"records": records}).encode()
-        self.send_response(200)
+    def reply(self, status, body, is_cut_off=False):
+        self.send_response(status)
         self.send_header("content-length", len(body))
         self.end_headers()
-        self.wfile.write(body)
+        self.wfile.write(body[:-1] if is_cut_off else body)
+        self.close_connection = is_cut_off
+
+    def records(self, names, is_cut_off=False):
+        records = {name: {"holder": "Mallory", "in_use": True} for name in names}
+        self.reply(200, json.dumps({"records": records}).encode(), is_cut_off)
+
+    def records_cut_off(self, names):
+        self.records(names, is_cut_off=True)
+
+    def broken(self, _names):
+        self.reply(500, b"broken")
 
     def hang_up(self, _names):
+        self.close_connection = True
+
+    def reset(self, _names):
+        self.connection.setsockopt(socket.SOL_SOCKET, socket.SO_LINGER, struct.pack("ii", 1, 0))
+        self.connection.close()
         self.close_connection = True
 
     def log_message(self, *_):
         pass
 
 
-def check(*answers):
+def check(answers):
     """Screens the names with a service whose first answers are these."""
     server = http.server.ThreadingHTTPServer(("127.0.0.1", 0), Registry)
     server.answers, server.times = iter(answers), []
@@ -60,4 +78,16 @@ def check(*answers):
 with open("marks", "w") as file:
     file.write("mark,owner\nAcme,Acme Ltd\n")
 
-check(Registry.records, Registry.hang_up)
+ANSWERS = [
+    Registry.records,
+    Registry.records_cut_off,
+    Registry.broken,
+    Registry.hang_up,
+    Registry.reset,
+]
+
+# The second answer comes on the first one's connection, if that's still open.
+stories = list(itertools.product(ANSWERS, repeat=2))
+with concurrent.futures.ThreadPoolExecutor(len(stories)) as pool:
+    failures = [run.exception() for run in [pool.submit(check, story) for story in stories]]
+assert not any(failures), [failure for failure in failures if failure]
