@@ -29,7 +29,10 @@ pub fn RemoteRegistry.new(url: Url) -> RemoteRegistry {
 pub RemoteRegistry is Registry {
   fn look_up(self, names: [Text]) -> Registry.look_up {
     body = json.encode(Query { names })
-    match @api.send("/lookup", web.Request { method: "POST", body: :json(body), effect: :reads }) {
+
+    // It only reads, but the client would send a read again if a kept connection broke.
+    request = web.Request { method: "POST", body: :json(body), effect: :once }
+    match @api.send("/lookup", request) {
       :response(response) => read_response(response)
       other => :unavailable(other.describe())
     }
