@@ -14,6 +14,7 @@ import time
 
 PROGRAM = os.environ["PROGRAM"]
 NAMES = ["acme.a", "acme.b"]
+PAUSE_SECONDS = 3
 
 
 class Registry(http.server.BaseHTTPRequestHandler):
@@ -27,6 +28,9 @@ class Registry(http.server.BaseHTTPRequestHandler):
 
     def reply(self, status, body, is_cut_off=False):
         self.send_response(status)
+        if status in (429, 503):
+            self.send_header("retry-after", PAUSE_SECONDS)
+            self.server.refusals.append(len(self.server.times) - 1)
         self.send_header("content-length", len(body))
         self.end_headers()
         self.wfile.write(body[:-1] if is_cut_off else body)
@@ -41,6 +45,9 @@ class Registry(http.server.BaseHTTPRequestHandler):
 
     def broken(self, _names):
         self.reply(500, b"broken")
+
+    def slow_down_cut_off(self, _names):
+        self.reply(429, b"slow down", is_cut_off=True)
 
     def hang_up(self, _names):
         self.close_connection = True
@@ -57,7 +64,7 @@ class Registry(http.server.BaseHTTPRequestHandler):
 def check(answers):
     """Screens the names with a service whose first answers are these."""
     server = http.server.ThreadingHTTPServer(("127.0.0.1", 0), Registry)
-    server.answers, server.times = iter(answers), []
+    server.answers, server.times, server.refusals = iter(answers), [], []
     threading.Thread(target=server.serve_forever, daemon=True).start()
     started = time.monotonic()
     report = subprocess.check_output(
@@ -73,6 +80,7 @@ def check(answers):
     seconds = [at - started for at in server.times]
     story = [answer.__name__ for answer in answers], seconds
     assert all(at >= earlier_requests for earlier_requests, at in enumerate(seconds)), story
+    assert all(seconds[at + 1] - seconds[at] >= PAUSE_SECONDS for at in server.refusals), story
 
 
 with open("marks", "w") as file:
@@ -85,6 +93,8 @@ ANSWERS = [
     Registry.hang_up,
     Registry.reset,
 ]
+
+check([Registry.slow_down_cut_off])
 
 # The second answer comes on the first one's connection, if that's still open.
 stories = list(itertools.product(ANSWERS, repeat=2))
