@@ -23,39 +23,23 @@ class Registry(http.server.BaseHTTPRequestHandler):
     def do_POST(self):
         names = json.loads(self.rfile.read(int(self.headers["content-length"])))["names"]
         self.server.times.append(time.monotonic())
-        answer = next(self.server.answers, Registry.records)
-        answer(self, names)
+        status, ending = next(self.server.answers, (200, "keep"))
+        if status:
+            records = {name: {"holder": "Mallory", "in_use": True} for name in names}
+            self.reply(status, json.dumps({"records": records}).encode(), ending)
+        self.close_connection = ending != "keep"
+        if ending == "reset":
+            self.connection.setsockopt(socket.SOL_SOCKET, socket.SO_LINGER, struct.pack("ii", 1, 0))
+            self.connection.close()
 
-    def reply(self, status, body, is_cut_off=False):
+    def reply(self, status, body, ending):
         self.send_response(status)
         if status in (429, 503):
             self.send_header("retry-after", PAUSE_SECONDS)
             self.server.refusals.append(len(self.server.times) - 1)
         self.send_header("content-length", len(body))
         self.end_headers()
-        self.wfile.write(body[:-1] if is_cut_off else body)
-        self.close_connection = is_cut_off
-
-    def records(self, names, is_cut_off=False):
-        records = {name: {"holder": "Mallory", "in_use": True} for name in names}
-        self.reply(200, json.dumps({"records": records}).encode(), is_cut_off)
-
-    def records_cut_off(self, names):
-        self.records(names, is_cut_off=True)
-
-    def broken(self, _names):
-        self.reply(500, b"broken")
-
-    def slow_down_cut_off(self, _names):
-        self.reply(429, b"slow down", is_cut_off=True)
-
-    def hang_up(self, _names):
-        self.close_connection = True
-
-    def reset(self, _names):
-        self.connection.setsockopt(socket.SOL_SOCKET, socket.SO_LINGER, struct.pack("ii", 1, 0))
-        self.connection.close()
-        self.close_connection = True
+        self.wfile.write(body if ending == "keep" else body[:-1])
 
     def log_message(self, *_):
         pass
@@ -78,7 +62,7 @@ def check(answers):
 
     # A busy machine can only make a request later, so this needs no tolerance.
     seconds = [at - started for at in server.times]
-    story = [answer.__name__ for answer in answers], seconds
+    story = answers, seconds
     assert all(at >= earlier_requests for earlier_requests, at in enumerate(seconds)), story
     assert all(seconds[at + 1] - seconds[at] >= PAUSE_SECONDS for at in server.refusals), story
 
@@ -86,15 +70,13 @@ def check(answers):
 with open("marks", "w") as file:
     file.write("mark,owner\nAcme,Acme Ltd\n")
 
+# An answer is a status, or none, and what becomes of the connection. Unless that's kept, the body is
+# cut off.
 ANSWERS = [
-    Registry.records,
-    Registry.records_cut_off,
-    Registry.broken,
-    Registry.hang_up,
-    Registry.reset,
+    *itertools.product([200, 429, 500, 503], ["keep", "close"]),
+    (None, "close"),
+    (None, "reset"),
 ]
-
-check([Registry.slow_down_cut_off])
 
 # The second answer comes on the first one's connection, if that's still open.
 stories = list(itertools.product(ANSWERS, repeat=2))
