@@ -37,6 +37,11 @@ test "it gives up at once if it's refused, and otherwise after five attempts" {
   expect looked_up(["a.test"], failures) == ([:unconfirmed(:lookup_failed)], 5)
 }
 
+test "a reply that's too long to read whole isn't used" {
+  too_long = web.reply(200, one_record + " ".repeat(web.Request {}.max_body))
+  expect looked_up(["a.test"], [too_long, web.reply(403)]) == ([:unconfirmed(:lookup_failed)], 2)
+}
+
 test "it waits as long as the service asks" {
   start = Clock.monotonic()
   busy = web.reply(each(429, 503), headers: [("retry-after", "90")])

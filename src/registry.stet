@@ -28,10 +28,17 @@ pub fn RemoteRegistry.new(url: Url) -> RemoteRegistry {
 
 pub RemoteRegistry is Registry {
   fn look_up(self, names: [Text]) -> Registry.look_up {
-    body = json.encode(Query { names })
+    request = web.Request {
+      method: "POST",
+      body: :json(json.encode(Query { names })),
 
-    // It only reads, but the client would send a read again if a kept connection broke.
-    request = web.Request { method: "POST", body: :json(body), effect: :once }
+      // It only reads, but the client would send a read again if a kept connection broke.
+      effect: :once,
+
+      // A refusal's status and Retry-After still count if its body breaks off.
+      truncate_body: true,
+    }
+
     match @api.send("/lookup", request) {
       :response(response) => read_response(response)
       other => :unavailable(other.describe())
@@ -42,6 +49,7 @@ pub RemoteRegistry is Registry {
 fn read_response(response: web.Response) -> Registry.look_up {
   pause = response.retry_after(Clock.now())
   match response.status {
+    200 if response.truncated => :unavailable("the reply is too long")
     200 => :records(json.decode<Reply>(response.body).records) catch e {
       :unavailable("the reply can't be read: {e}")
     }
