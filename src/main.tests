@@ -251,6 +251,16 @@ test "a flood loses its weakest names, and no whole mark" with scenarios {
   })
 }
 
+test "a name that has a mark just as it's written isn't dropped" with scenarios {
+  run_as_written()
+  with_tool(() => {
+    title = each("Col·legi", "コカ・コーラ", "دیجی\u{200c}کالا", "L’Oréal", "I♥NY")
+    scenarios.write_file("marks", "mark,owner\n{title},Someone\n")
+    printed = run_command("screen marks --backlog 0", input: "{title}.test").stdout
+    expect printed.contains(".test: has the whole mark, in use")
+  })
+}
+
 test "slow lookups overlap, and keep to the rate" with scenarios {
   with_tool(() => {
     Peers.delay_ms = 3000
