@@ -1,4 +1,5 @@
 import random
+import unicode
 import ./plain
 import ./samples { Letter, Slip, Slips, Word }
 
@@ -22,6 +23,26 @@ test "a Greek mark is whole with either sigma" {
   watchlist = Watchlist(samples.mark_list([each("ΟΔΟΣ", "οδοσ")]))
   name = each("ΟΔΟΣ.test", "ΟΔΟΣshop.test", "ΟΔΟΣ-shop.test", "οδος.test")
   expect watchlist.screen(samples.domain(name)).map(found => found.score) == [100]
+}
+
+fn scores(title: Str, name: Str) -> List<Int> {
+  Watchlist(samples.mark_list([title])).screen(samples.domain(name)).map(found => Int(found.score))
+}
+
+// Every character in this block of 4,096 that a registered name can have, which is never a styled
+// form of another.
+fn name_characters(block: Int) -> List<Char> {
+  samples.characters(block).filter(c => {
+    _ = domains.parse("x{c}x.test") catch _ { return false }
+    unicode.nfkc("{c}") == "{c}"
+  })
+}
+
+// The claims start from the mark's letters, and this starts from how it's written.
+test "a name that's spelled like the mark has all of it, whatever character is in the two" {
+  for c in name_characters(each(samples.blocks)) {
+    expect (c, scores("Ac{c}me", "my-Ac{c}me.test")) == (c, [100])
+  }
 }
 
 test "the index misses no match" (word: Word, other: Word, slips: Slips, has_prefix: Bool) {
