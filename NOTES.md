@@ -10,9 +10,6 @@
   though it may be the owner's.
 - **Is a short mark inside another word "the whole mark"?** Here it is, so `pacmen.test` is never
   dropped if Acme is a mark. Enough such names leave the backlog no room for inexact matches.
-- **Should an invisible character, or a middle dot, break a whole mark?** Here it does, since only
-  hyphens, underscores and dots are ignored. So `acme` with a zero-width joiner inside it is a typo
-  and can be dropped, and so is `col·legi` for the mark Col·legi.
 
 ## Rules that must always hold
 1. The edits that come with a name turn exactly that name into the mark.
@@ -26,8 +23,9 @@
 - A mark is compared as its letters and digits in lower case, so the edits for Blue Finch end at
   `bluefinch`. A Punycode name is compared, and edited, as the text that it decodes to.
   A label that isn't valid Punycode is compared as it's written.
-- A name has the whole mark if it has those letters in a row, ignoring hyphens, underscores and
-  dots. Accents count, so `cafe` is only a lookalike of Café. Greek's σ and ς are the same letter.
+- A name has the whole mark if it has those letters in a row, ignoring separators. Those are
+  hyphens, dots, other punctuation, symbols and invisible characters.
+- Accents count, so `cafe` is only a lookalike of Café. Greek's σ and ς are the same letter.
 - A name's last label is only searched for a mark that has one, such as Stays.com. Otherwise the
   mark Shop would be in every `.shop` name.
 - A mark of up to 3 letters allows no typo, one of up to 10 allows one, and a longer one allows two.

@@ -2,9 +2,9 @@
 // fool a reader cost least, and the words around the mark cost the same however long they are.
 part proofs/alignment
 
-import ./domains { is_separator }
 import ./edits { Step, are_true_steps, is_true_step, is_typo }
 import ./shapes { has_shape, is_same_letter, joined, shape }
+import ./spelling { is_separator }
 
 const lookalike_cost = 1
 const swap_cost = 7

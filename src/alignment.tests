@@ -1,3 +1,5 @@
+import ./domains
+
 // Returns the cost, and each edit's kind, position and letters.
 fn explained(name: Str, mark: Str) -> (Int, Text) {
   domain = domains.parse(name)

@@ -62,9 +62,6 @@ fn is_label_char(c: Char) -> Bool {
 
 pub fn is_ascii(c: Char) -> Bool { Int(c) < 128 }
 
-// Returns true for the characters that divide a name into words.
-pub fn is_separator(c: Char) -> Bool { c is '-' | '_' | '.' }
-
 // Two spellings are the same name if they're shown alike.
 pub fn Domain.shown(self) -> Text { text_of(@chars) }
 

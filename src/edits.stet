@@ -1,6 +1,6 @@
 // The edits that turn a name into a mark.
-import ./domains { is_separator }
 import ./shapes { look_alike }
+import ./spelling { is_separator }
 
 pub type Kind =
   | added_words

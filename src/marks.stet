@@ -1,6 +1,7 @@
 // The list of trademarks, and who owns each.
 import csv
 import unicode
+import ./spelling { letters_of }
 
 // A mark's position in the list.
 pub type MarkId = Size
@@ -96,16 +97,6 @@ fn mark_of(id: MarkId, group: [Listing]) -> Mark {
 
 // Holders are compared whatever their case, but never by resemblance, which a squatter could fake.
 pub fn holder_key(holder: Str) -> Text { unicode.name_key(holder) }
-
-fn letters_of(title: Str) -> List<Char> {
-  unicode.nfc(unicode.lower(title)).char_list().filter(is_spelled)
-}
-
-fn is_spelled(c: Char) -> Bool {
-  is_combining = unicode.category(c) is :nonspacing_mark | :spacing_mark
-  (unicode.is_letter(c) or unicode.is_digit(c) or is_combining)
-    and not unicode.is_default_ignorable(c)
-}
 
 fn looks_like_domain(title: Str) -> Bool {
   (_, some(ending)) = unicode.trim(title).cut_last('.') else return false

@@ -2,10 +2,11 @@
 part proofs/matches
 
 import ./alignment { reaches }
-import ./domains { Domain, is_separator }
+import ./domains { Domain }
 import ./edits { Edit, are_true_edits, edited, is_typo, of_steps }
 import ./marks { Mark }
 import ./shapes { is_same_letter }
+import ./spelling { is_separator }
 
 const weakest_score = 50
 pub const whole_score = 100
@@ -37,7 +38,11 @@ pub spec fn contains_whole(domain: Domain, mark: Mark) -> Bool {
 }
 
 pub spec fn letters_in(name: [Char]) -> [Char] {
-  name.filter(c => c != '-' and c != '_' and c != '.')
+  name.filter(c => if Int(c) < 128 {
+    c != '-' and c != '_' and c != '.'
+  } else {
+    not is_separator(c)
+  })
 }
 
 spec fn occurs_in(part: [Char], whole: [Char]) -> Bool {

@@ -31,7 +31,7 @@ spec fn passes_for(pair: [Char], single: [Char]) -> Bool {
 pub spec fn has_shape(c: Char, shaped: Char) -> Bool { shape(c) returns _ and shape(c) == shaped }
 
 // Removes accents and variations of style, as in é and ａ.
-fn undecorated(c: Char) -> Char {
+pub fn undecorated(c: Char) -> Char {
   parts = unicode.nfkd("{c}").char_list()
   if parts[1..].all(part => unicode.category(part) is :nonspacing_mark) { parts[0] } else { c }
 }

@@ -3,10 +3,11 @@
 part proofs/watchlist
 
 import ./alignment
-import ./domains { Domain, is_separator }
+import ./domains { Domain }
 import ./marks { Mark, MarkId }
 import ./matches { Match, compare, contains_whole, letters_in, max_cost, spells }
 import ./shapes { shape }
+import ./spelling { is_separator }
 import ./trie { Trie }
 
 pub type Watchlist {

@@ -45,6 +45,12 @@ test "a name that's spelled like the mark has all of it, whatever character is i
   }
 }
 
+test "symbols and invisible characters don't hide a mark, and letters aren't skipped" {
+  expect scores("Acme", each("a\u{200d}c\u{200d}me.test", "ac–me-shop.test", "ac♥me.test")) == [100]
+  expect scores("Acme", each("ac中me.test", "ac٣me.test", "acm€.test")) == [50]
+  expect scores("Acme", "ⓐⓒⓜⓔ.test") == [75]
+}
+
 test "the index misses no match" (word: Word, other: Word, slips: Slips, has_prefix: Bool) {
   watchlist = Watchlist(samples.mark_list([samples.spelled(word), samples.spelled(other)]))
   name = samples.misspelled(word, slips)
