@@ -51,6 +51,12 @@ test "symbols and invisible characters don't hide a mark, and letters aren't ski
   expect scores("Acme", "ⓐⓒⓜⓔ.test") == [75]
 }
 
+test "a dotted capital I is an i, and an accent that's a character of its own isn't a typo" {
+  expect scores("BİM", each("bim.test", "bim-market.test", "BİM.test")) == [100]
+  expect scores("Bim", "BİM.test") == [100]
+  expect scores("Acme", "ac\u{323}me-shop.test") == [100]
+}
+
 test "the index misses no match" (word: Word, other: Word, slips: Slips, has_prefix: Bool) {
   watchlist = Watchlist(samples.mark_list([samples.spelled(word), samples.spelled(other)]))
   name = samples.misspelled(word, slips)
