@@ -57,6 +57,23 @@ test "a dotted capital I is an i, and an accent that's a character of its own is
   expect scores("Acme", "ac\u{323}me-shop.test") == [100]
 }
 
+test "a name has the whole mark whichever of the two has a capital" {
+  for c in samples.characters(each(samples.blocks)).filter(unicode.is_upper) {
+    small = unicode.lower_char(c)
+    if unicode.nfkc("{c}") != "{c}" { continue }
+    expect (c, scores("x{c}x", "x{small}x.test")) == (c, [100])
+    expect (c, scores("x{small}x", "x{c}x.test")) == (c, [100])
+  }
+}
+
+test "no accent on any letter hides a mark" {
+  letter = Char(each("abcdefghijklmnopqrstuvwxyz".bytes))
+  for code in 0x300..0x370 {
+    accent = Char.of(u32(code)) else panic("these are the combining accents")
+    expect scores("x{letter}x", "x{letter}{accent}x-shop.test") is [_]
+  }
+}
+
 test "the index misses no match" (word: Word, other: Word, slips: Slips, has_prefix: Bool) {
   watchlist = Watchlist(samples.mark_list([samples.spelled(word), samples.spelled(other)]))
   name = samples.misspelled(word, slips)
