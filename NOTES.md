@@ -25,7 +25,8 @@
   A label that isn't valid Punycode is compared as it's written.
 - A name has the whole mark if it has those letters in a row, ignoring separators. Those are
   hyphens, dots, other punctuation, symbols and invisible characters.
-- Accents count, so `cafe` is only a lookalike of Café. Greek's σ and ς are the same letter.
+- Accents count, so `cafe` is only a lookalike of Café. But an accent that Unicode can't merge into
+  its letter is a separator. Greek's σ and ς are the same letter, and Turkish İ is a capital i.
 - A name's last label is only searched for a mark that has one, such as Stays.com. Otherwise the
   mark Shop would be in every `.shop` name.
 - A mark of up to 3 letters allows no typo, one of up to 10 allows one, and a longer one allows two.

@@ -16,7 +16,10 @@ pub fn is_separator(c: Char) -> Bool {
   not is_spelled(c) and not is_spelled(undecorated(c))
 }
 
+// Some scripts write their vowels as combining characters. But a Latin, Greek or Cyrillic accent
+// that couldn't be merged into its letter is only decoration, like the dot that İ leaves on its i.
 fn is_spelled(c: Char) -> Bool {
+  if c is '\u{300}'..='\u{36f}' { return false }
   is_combining = unicode.category(c) is :nonspacing_mark | :spacing_mark
   (unicode.is_letter(c) or unicode.is_digit(c) or is_combining)
     and not unicode.is_default_ignorable(c)
