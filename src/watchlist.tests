@@ -74,6 +74,12 @@ test "no accent on any letter hides a mark" {
   }
 }
 
+test "a mark's wide letters, ligatures and raised digits are plain ones in a name" {
+  (title, name) = each(("ＩＢＭ", "ibm-shop.test"), ("Paciﬁc", "pacific.test"), ("H²O", "h2o.test"))
+  expect scores(title, name) == [100]
+  expect scores("H²O", "shop.test") == [] and scores(each("Acme™", "AcmeⓇ"), "acme.test") == [100]
+}
+
 test "the index misses no match" (word: Word, other: Word, slips: Slips, has_prefix: Bool) {
   watchlist = Watchlist(samples.mark_list([samples.spelled(word), samples.spelled(other)]))
   name = samples.misspelled(word, slips)
