@@ -80,6 +80,16 @@ test "a mark's wide letters, ligatures and raised digits are plain ones in a nam
   expect scores("H²O", "shop.test") == [] and scores(each("Acme™", "AcmeⓇ"), "acme.test") == [100]
 }
 
+test "every style of a plain letter or digit spells the same mark" {
+  for c in samples.characters(each(samples.blocks)) {
+    unstyled = unicode.nfkd("{c}")
+    is_symbol = unicode.is_punctuation_or_symbol(c)
+    if not is_symbol and unstyled.bytes.all(byte => byte.is_letter() or byte.is_digit()) {
+      expect (c, scores("Ac{c}me", "ac{unstyled}me.test")) == (c, [100])
+    }
+  }
+}
+
 test "the index misses no match" (word: Word, other: Word, slips: Slips, has_prefix: Bool) {
   watchlist = Watchlist(samples.mark_list([samples.spelled(word), samples.spelled(other)]))
   name = samples.misspelled(word, slips)
