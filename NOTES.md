@@ -21,8 +21,9 @@
 
 ## Other rules
 - A mark is compared as its letters and digits in lower case, so the edits for Blue Finch end at
-  `bluefinch`. A Punycode name is compared, and edited, as the text that it decodes to.
-  A label that isn't valid Punycode is compared as it's written.
+  `bluefinch`. Its wide letters, ligatures and raised digits become plain ones, so H²O is `h2o`.
+- A Punycode name is compared, and edited, as the text that it decodes to. A label that isn't valid
+  Punycode is compared as it's written.
 - A name has the whole mark if it has those letters in a row, ignoring separators. Those are
   hyphens, dots, other punctuation, symbols and invisible characters.
 - Accents count, so `cafe` is only a lookalike of Café. But an accent that Unicode can't merge into

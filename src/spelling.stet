@@ -6,7 +6,14 @@ import ./shapes { undecorated }
 
 // Returns the letters and digits in lower case.
 pub fn letters_of(title: Str) -> List<Char> {
-  unicode.nfc(unicode.lower(title)).char_list().filter(is_spelled)
+  plain = title.char_list().map(unstyled).join("")
+  unicode.nfc(unicode.lower(plain)).char_list().filter(is_spelled)
+}
+
+// A name has to spell Ａ, ﬁ and ² in ASCII. A symbol such as ™ isn't part of the mark.
+fn unstyled(c: Char) -> Text {
+  plain = unicode.nfkc("{c}")
+  if plain.is_ascii() and not unicode.is_punctuation_or_symbol(c) { plain } else { "{c}" }
 }
 
 // A name may have these between a mark's letters. They're what a mark leaves out, except for a
