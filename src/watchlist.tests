@@ -90,6 +90,10 @@ test "every style of a plain letter or digit spells the same mark" {
   }
 }
 
+test "a German mark is found in the name that spells it with ss" {
+  expect scores("Straße", "strasse.test") == [95]
+}
+
 test "the index misses no match" (word: Word, other: Word, slips: Slips, has_prefix: Bool) {
   watchlist = Watchlist(samples.mark_list([samples.spelled(word), samples.spelled(other)]))
   name = samples.misspelled(word, slips)
