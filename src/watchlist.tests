@@ -94,6 +94,17 @@ test "a German mark is found in the name that spells it with ss" {
   expect scores("Straße", "strasse.test") == [95]
 }
 
+test "a letter that's two joined together is a lookalike of the two, anywhere in a mark" {
+  (joined, apart) = each(("ß", "ss"), ("æ", "ae"), ("œ", "oe"))
+  word = "kseaosptrukso"[..each(1..=13)]
+  for at in 0..=word.size {
+    (one, other) = ("{word[..at]}{joined}{word[at..]}", "{word[..at]}{apart}{word[at..]}")
+    expect scores(one, "{other}.test") is [_] and scores(other, "{one}.test") is [_]
+    expect compare(samples.domain("{other}.test"), samples.mark_list([one])[0]) is some(found)
+      and found.edits.map(change => change.kind) == [:lookalike, :ending]
+  }
+}
+
 test "the index misses no match" (word: Word, other: Word, slips: Slips, has_prefix: Bool) {
   watchlist = Watchlist(samples.mark_list([samples.spelled(word), samples.spelled(other)]))
   name = samples.misspelled(word, slips)
