@@ -28,6 +28,7 @@
   hyphens, dots, other punctuation, symbols and invisible characters.
 - Accents count, so `cafe` is only a lookalike of Café. But an accent that Unicode can't merge into
   its letter is a separator. Greek's σ and ς are the same letter, and Turkish İ is a capital i.
+- ß, æ and œ are lookalikes of ss, ae and oe.
 - A name's last label is only searched for a mark that has one, such as Stays.com. Otherwise the
   mark Shop would be in every `.shop` name.
 - A mark of up to 3 letters allows no typo, one of up to 10 allows one, and a longer one allows two.

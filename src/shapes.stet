@@ -67,11 +67,14 @@ table plain_shape(c: Char) -> Char {
   else                            => c
 }
 
-// The letter that two letters look like when they're side by side.
+// The letter that two letters look like, or stand for, when they're side by side.
 pub table joined(first: Char, second: Char) -> Char? {
   'r' | 'n' => 'm'
   'v' | 'v' => 'w'
   'c' | 'l' => 'd'
+  's' | 's' => 'ß'
+  'a' | 'e' => 'æ'
+  'o' | 'e' => 'œ'
   _   | _   => none
 }
 
@@ -80,6 +83,9 @@ pub table split(letter: Char) -> (Char, Char)? {
   'm'  => ('r', 'n')
   'w'  => ('v', 'v')
   'd'  => ('c', 'l')
+  'ß'  => ('s', 's')
+  'æ'  => ('a', 'e')
+  'œ'  => ('o', 'e')
   else => none
 }
 
