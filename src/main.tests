@@ -329,24 +329,47 @@ test "the feed is read during a lookup, and related names gather for the next" w
   })
 }
 
-// Each is reported once, but the owner's only appears if this gap left it unconfirmed.
-fn expect_whole_marks(printed: Str, gap: Gap) {
-  for name in ["acme.a", "my-acme.c", "northwind.d"] { expect printed.count("  {name}:") == 1 }
+const mixed_feed: List<Text> = [
+  "acme.a", "acme.org", "acne.b", "my-acme.c", "northwind.d", "acme.a",
+]
+
+fn screen_mixed_feed() -> CommandResult {
+  run_command("screen marks --batch 1 --backlog 1", input: "{mixed_feed.join("\n")}\n")
+}
+
+fn screened_count(printed: Str) -> Int {
+  printed.lines().last()?.cut(' ').0.to_int() else panic("a report ends with its totals")
+}
+
+// Each one in the lines that were read is reported once, but the owner's only appears if this gap
+// left it unconfirmed.
+fn expect_whole_marks(printed: Str, gap: Gap, line_count: Int = mixed_feed.size) {
+  lines = mixed_feed[..line_count]
+  for name in ["acme.a", "my-acme.c", "northwind.d"] {
+    expect printed.count("  {name}:") == Int(lines.has(name))
+  }
+
   unconfirmed = printed.count("acme.org: has the whole mark, {gap.message}")
   expect printed.count("acme.org") == unconfirmed
-  expect printed.ends_with("{1 - unconfirmed} held by the mark's owner, 1 dropped\n")
+  (owned, dropped) = (Int(lines.has("acme.org")) - unconfirmed, Int(lines.has("acne.b")))
+  expect printed.ends_with("{owned} held by the mark's owner, {dropped} dropped\n")
+}
+
+test "a feed that breaks off has a report of the lines before the break" with scenarios {
+  with_tool(() => {
+    faults = "short_reads(stdin, 1), error(Stdin.read_into, 8, failed(other))"
+    ran = simulate(replay: faults, () => screen_mixed_feed())
+    expect ran.exit_code == 2 and screened_count(ran.stdout) == 1
+    expect_whole_marks(ran.stdout, :lookup_failed, 1)
+  })
 }
 
 test "whatever fails, no whole mark goes missing unless the exit code says so" with scenarios {
   with_tool(() => {
-    feed = "acme.a\nacme.org\nacne.b\nmy-acme.c\nnorthwind.d\nacme.a\n"
-    ran = simulate(() => run_command("screen marks --batch 1 --backlog 1", input: feed))
+    ran = simulate(() => screen_mixed_feed())
     match ran.exit_code {
-      2 if ran.stderr.contains("lookalike: the feed broke off") => {
-        if not ran.stdout.starts_with("0 screened") {
-          expect_whole_marks(ran.stdout, :lookup_failed)
-        }
-      }
+      2 if ran.stderr.contains("lookalike: the feed broke off") =>
+        expect_whole_marks(ran.stdout, :lookup_failed, screened_count(ran.stdout))
       2 => expect ran.stderr.starts_with("lookalike: \"marks\"") and Peers.batches.is_empty()
       3 => expect ran.stderr.contains("lookalike: the output is incomplete")
       137 => expect not ran.stdout.contains(" screened")  // A killed run never looks finished.
