@@ -364,6 +364,13 @@ test "a feed that breaks off has a report of the lines before the break" with sc
   })
 }
 
+test "a report that's lost after a signal exits with 3 too" with scenarios {
+  with_tool(() => {
+    faults = "sigterm(peer_call, 1), error(Stdout.write_unbuffered, 1, failed(other))"
+    expect simulate(replay: faults, () => screen_mixed_feed()).exit_code == 3
+  })
+}
+
 test "whatever fails, no whole mark goes missing unless the exit code says so" with scenarios {
   with_tool(() => {
     ran = simulate(() => screen_mixed_feed())
