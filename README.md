@@ -40,7 +40,7 @@ the backlog's size and the service's limits.
   Positions there count Unicode code points from 0.
 
 It exits with 1 if a line was malformed or a lookup failed, 2 if an option or an input couldn't be
-used, and 3 if output was lost.
+used, and 3 if output was lost. A run that's stopped exits with its signal, unless output was lost.
 
 On four cores, a million names took 13 s against 1,000 marks, and 38 s against 10,000. Nothing is
 saved between runs, and a run keeps about 1 KB in memory for each name that's waiting or in a case.

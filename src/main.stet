@@ -139,6 +139,11 @@ fn run(command: Command) -> u8 {
 fn main() -> u8 {
   command = cli.read<Command>("lookalike") catch e { return cli.report(e) }
   (exit_code, received) = sockets.until_signal([:int, :term, :hup], stop_grace, () => run(command))
-  if received is some(signal) { Signals.exit_with_signal(signal) }
+
+  // Exiting with the signal would pass for a stop that wrote its report.
+  if received is some(signal) and exit_code != Exit.lost_output.code {
+    Signals.exit_with_signal(signal)
+  }
+
   exit_code
 }
