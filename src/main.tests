@@ -364,6 +364,17 @@ test "a feed that breaks off has a report of the lines before the break" with sc
   })
 }
 
+test "a signal partway through the feed has a report of the lines before it" with scenarios {
+  with_tool(() => {
+    ran = simulate(
+      replay: "short_reads(stdin, 1), sigterm(peer_call, 1)",
+      () => screen_mixed_feed(),
+    )
+    expect ran.exit_code == 143 and screened_count(ran.stdout) == 1
+    expect_whole_marks(ran.stdout, :stopped, 1)
+  })
+}
+
 test "a report that's lost after a signal exits with 3 too" with scenarios {
   with_tool(() => {
     faults = "sigterm(peer_call, 1), error(Stdout.write_unbuffered, 1, failed(other))"
@@ -379,11 +390,16 @@ test "whatever fails, no whole mark goes missing unless the exit code says so" w
         expect_whole_marks(ran.stdout, :lookup_failed, screened_count(ran.stdout))
       2 => expect ran.stderr.starts_with("lookalike: \"marks\"") and Peers.batches.is_empty()
       3 => expect ran.stderr.contains("lookalike: the output is incomplete")
-      137 => expect not ran.stdout.contains(" screened")  // A killed run never looks finished.
-      // SIGTERM can come before the feed has been read.
+
+      // A killed run only looks finished if its whole report came first, perhaps after a SIGTERM.
+      137 if not ran.stdout.contains(" screened") => {}
+      137 if not ran.stdout.contains(Gap.stopped.message) =>
+        expect_whole_marks(ran.stdout, :lookup_failed, screened_count(ran.stdout))
+
+      // SIGTERM can come before the feed has been read, or partway through it.
       143 if ran.stdout == "" or ran.stdout.starts_with("0 screened") =>
         expect Peers.batches.is_empty()
-      143 => expect_whole_marks(ran.stdout, :stopped)
+      137 | 143 => expect_whole_marks(ran.stdout, :stopped, screened_count(ran.stdout))
       else => {
         expect_whole_marks(ran.stdout, :lookup_failed)
         expect ran.exit_code == if ran.stdout.contains("its lookup failed") { 1 } else { 0 }
