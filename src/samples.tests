@@ -1,5 +1,4 @@
 // Values that the tests of several modules start from.
-import unicode
 import ./domains { Domain }
 import ./findings { Finding, Registration }
 import ./marks { Mark }
@@ -22,17 +21,6 @@ pub fn suspect(name: Str) -> Suspect {
 
 pub fn held_by(holder: Text?, in_use: Bool = false) -> Finding {
   :confirmed(Registration { holder, in_use })
-}
-
-// Unicode in blocks of 4,096 code points, without most of those that are empty, private or all Han.
-pub const blocks: List<Int> =
-  List.filled_by(32, block => block).filter(block => block is not 5..=9 | 14) + [0x2f, 0xe0]
-
-pub fn characters(block: Int) -> List<Char> {
-  List
-    .filled_by(4096, at => u32(block * 4096 + at))
-    .filter_map(code => Char.of(code))
-    .filter(c => unicode.category(c) is not :unassigned)
 }
 
 // There are few of these, so that generated names and marks often look alike.

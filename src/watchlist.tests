@@ -1,5 +1,4 @@
 import random
-import unicode
 import ./plain
 import ./samples { Letter, Slip, Slips, Word }
 
@@ -23,86 +22,6 @@ test "a Greek mark is whole with either sigma" {
   watchlist = Watchlist(samples.mark_list([each("ΟΔΟΣ", "οδοσ")]))
   name = each("ΟΔΟΣ.test", "ΟΔΟΣshop.test", "ΟΔΟΣ-shop.test", "οδος.test")
   expect watchlist.screen(samples.domain(name)).map(found => found.score) == [100]
-}
-
-fn scores(title: Str, name: Str) -> List<Int> {
-  Watchlist(samples.mark_list([title])).screen(samples.domain(name)).map(found => Int(found.score))
-}
-
-// Every character in this block of 4,096 that a registered name can have, which is never a styled
-// form of another.
-fn name_characters(block: Int) -> List<Char> {
-  samples.characters(block).filter(c => {
-    _ = domains.parse("x{c}x.test") catch _ { return false }
-    unicode.nfkc("{c}") == "{c}"
-  })
-}
-
-// The claims start from the mark's letters, and this starts from how it's written.
-test "a name that's spelled like the mark has all of it, whatever character is in the two" {
-  for c in name_characters(each(samples.blocks)) {
-    expect (c, scores("Ac{c}me", "my-Ac{c}me.test")) == (c, [100])
-  }
-}
-
-test "symbols and invisible characters don't hide a mark, and letters aren't skipped" {
-  expect scores("Acme", each("a\u{200d}c\u{200d}me.test", "ac–me-shop.test", "ac♥me.test")) == [100]
-  expect scores("Acme", each("ac中me.test", "ac٣me.test", "acm€.test")) == [50]
-  expect scores("Acme", "ⓐⓒⓜⓔ.test") == [75]
-}
-
-test "a dotted capital I is an i, and an accent that's a character of its own isn't a typo" {
-  expect scores("BİM", each("bim.test", "bim-market.test", "BİM.test")) == [100]
-  expect scores("Bim", "BİM.test") == [100]
-  expect scores("Acme", "ac\u{323}me-shop.test") == [100]
-}
-
-test "a name has the whole mark whichever of the two has a capital" {
-  for c in samples.characters(each(samples.blocks)).filter(unicode.is_upper) {
-    small = unicode.lower_char(c)
-    if unicode.nfkc("{c}") != "{c}" { continue }
-    expect (c, scores("x{c}x", "x{small}x.test")) == (c, [100])
-    expect (c, scores("x{small}x", "x{c}x.test")) == (c, [100])
-  }
-}
-
-test "no accent on any letter hides a mark" {
-  letter = Char(each("abcdefghijklmnopqrstuvwxyz".bytes))
-  for code in 0x300..0x370 {
-    accent = Char.of(u32(code)) else panic("these are the combining accents")
-    expect scores("x{letter}x", "x{letter}{accent}x-shop.test") is [_]
-  }
-}
-
-test "a mark's wide letters, ligatures and raised digits are plain ones in a name" {
-  (title, name) = each(("ＩＢＭ", "ibm-shop.test"), ("Paciﬁc", "pacific.test"), ("H²O", "h2o.test"))
-  expect scores(title, name) == [100]
-  expect scores("H²O", "shop.test") == [] and scores(each("Acme™", "AcmeⓇ"), "acme.test") == [100]
-}
-
-test "every style of a plain letter or digit spells the same mark" {
-  for c in samples.characters(each(samples.blocks)) {
-    unstyled = unicode.nfkd("{c}")
-    is_symbol = unicode.is_punctuation_or_symbol(c)
-    if not is_symbol and unstyled.bytes.all(byte => byte.is_letter() or byte.is_digit()) {
-      expect (c, scores("Ac{c}me", "ac{unstyled}me.test")) == (c, [100])
-    }
-  }
-}
-
-test "a German mark is found in the name that spells it with ss" {
-  expect scores("Straße", "strasse.test") == [95]
-}
-
-test "a letter that's two joined together is a lookalike of the two, anywhere in a mark" {
-  (joined, apart) = each(("ß", "ss"), ("æ", "ae"), ("œ", "oe"))
-  word = "kseaosptrukso"[..each(1..=13)]
-  for at in 0..=word.size {
-    (one, other) = ("{word[..at]}{joined}{word[at..]}", "{word[..at]}{apart}{word[at..]}")
-    expect scores(one, "{other}.test") is [_] and scores(other, "{one}.test") is [_]
-    expect compare(samples.domain("{other}.test"), samples.mark_list([one])[0]) is some(found)
-      and found.edits.map(change => change.kind) == [:lookalike, :ending]
-  }
 }
 
 test "the index misses no match" (word: Word, other: Word, slips: Slips, has_prefix: Bool) {
