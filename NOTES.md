@@ -10,6 +10,17 @@
   though it may be the owner's.
 - **Is a short mark inside another word "the whole mark"?** Here it is, so `pacmen.test` is never
   dropped if Acme is a mark. Enough such names leave the backlog no room for inexact matches.
+- **Where does a name's ending start?** Here it's the last label. So `estates.co.uk` has the whole
+  mark Tesco and is never dropped, while `instagr.am` isn't reported for Instagram, nor `stays.net`
+  for Stays.com. Telling `.co.uk` from a name would take a list of public suffixes.
+- **Are two marks with the same letters one mark?** Here they are. Disney and Disney+ get the first
+  row's title and share their owners, so either owner's names stay out of the other's cases.
+- **Which other spellings are the whole mark?** Here `strasse` is only a lookalike of Straße, and
+  `ışık` of IŞIK, so they can be dropped. `baer` isn't reported for Bär, nor `atandt` for AT&T. Nor is
+  a Thai mark with two of ำ, in a name that spells each as two characters, as registries do.
+- **Can the feed have names that IDNA forbids?** Here they're screened as they are, so that they
+  can't pass for a repeat of the real name. So `ａｃｍｅ.test` is only a lookalike, even of the mark
+  ＡＣＭＥ, and Punycode that decodes to capitals or unmerged accents may be inexact too.
 
 ## Rules that must always hold
 1. The edits that come with a name turn exactly that name into the mark.

@@ -42,8 +42,9 @@ the backlog's size and the service's limits.
 It exits with 1 if a line was malformed or a lookup failed, 2 if an option or an input couldn't be
 used, and 3 if output was lost. A run that's stopped exits with its signal, unless output was lost.
 
-On four cores, a million names took 13 s against 1,000 marks, and 38 s against 10,000. Nothing is
-saved between runs, and a run keeps about 1 KB in memory for each name that's waiting or in a case.
+On four cores, a million names took 9 s against 1,000 marks, and 32 s against 10,000. Nothing is
+saved between runs. A run keeps about 1 KB in memory for each name that's waiting or in a case, and
+about 120 bytes for each that it dropped.
 
 ## What's proved
 Each item ends with where its proof stops. What lies beyond is only tested.
@@ -54,8 +55,9 @@ Each item ends with where its proof stops. What lies beyond is only tested.
   for which characters look alike or are separators, and stops before printing.
 - **Whole marks.** A line whose name contains a listed mark, as NOTES.md defines that, gets a match
   for that mark, however many marks there are. The backlog never drops a name with such a match. The
-  proof starts from the parsed name and the mark's letters, and doesn't cover splitting the feed
-  into lines or carrying the results from the cores to the backlog.
+  proof starts from the parsed name and the mark's letters, and takes the program's word for which
+  characters beyond ASCII are separators. It doesn't cover splitting the feed into lines or carrying
+  the results from the cores to the backlog.
 - **Owners.** Each mark has the owners in its rows of the CSV, and no others. Each name is settled
   with its own record from the service's answer. No case has a name whose record names one of that
   mark's owners, and no other name is refused a case. The proof starts from the decoded CSV and
@@ -68,16 +70,18 @@ Each item ends with where its proof stops. What lies beyond is only tested.
   it twice. The cases have each filed match once, with the others for its mark and holder. The
   number of close names equals those waiting, being looked up, filed, owned and dropped. These are
   proved of each step, and not that a run goes on until the backlog is empty, or prints it all.
-- **The rate limit.** Only the workers ask the service, and none makes more requests, retries
-  included, than the turns that it has had from the limiter. The proof doesn't cover how far apart
-  those turns are, or pauses.
+- **The rate limit.** Only the workers ask the service, and none tries more lookups, retries
+  included, than the turns that it has had from the limiter. The proof doesn't cover that each try
+  is one HTTP request, how far apart the turns are, or pauses.
 
 ## What's only tested
 - Which inexact names count as close, their scores, and that the index finds them. These are
   compared with a plain search that shares no code with the program, among many similar marks.
+- That a name which is spelled like a mark has its letters, character by character through Unicode.
 - Which holders are the same, from the CSV and the reply to the output, by a hand-written table.
 - The time between requests, and pauses, with up to eight workers and generated refusals and delays.
   The spacing is of requests as they're sent, with a tenth to spare (at most 1 s) for the network.
+  They're also timed at a real HTTP server that hangs up and cuts its replies short.
 - Parsing, printing, the table of lookalikes, which names share a lookup, and the order of cases.
 - The whole command, on a simulated machine with failing calls and signals, and on a flood of
   200,000 names against a real HTTP server.
