@@ -16,8 +16,8 @@
 - **Are two marks with the same letters one mark?** Here they are. Disney and Disney+ get the first
   row's title and share their owners, so either owner's names stay out of the other's cases.
 - **Which other spellings are the whole mark?** Here `strasse` is only a lookalike of Straße, and
-  `ışık` of IŞIK, so they can be dropped. `baer` isn't reported for Bär, nor `atandt` for AT&T. Nor is
-  a Thai mark with two of ำ, in a name that spells each as two characters, as registries do.
+  `ışık` of IŞIK, so they can be dropped. `baer` isn't reported for Bär, nor `atandt` for AT&T. A
+  Thai mark with the vowel ำ can be missed in a name that has it as two characters, as IDNA requires.
 - **Can the feed have names that IDNA forbids?** Here they're screened as they are, so that they
   can't pass for a repeat of the real name. So `ａｃｍｅ.test` is only a lookalike, even of the mark
   ＡＣＭＥ, and Punycode that decodes to capitals or unmerged accents may be inexact too.
