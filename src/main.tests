@@ -123,6 +123,25 @@ test "a malformed line is skipped, and the run says so" with scenarios {
   })
 }
 
+test "a byte-order mark where two feeds were joined doesn't spoil the line" with scenarios {
+  run_as_written()
+  with_tool(() => {
+    feed = "\u{feff}acme.org\n\u{feff}# Tuesday\n\u{feff}acme.org\n\u{feff}acme.com\n"
+    expect run_command("screen marks", input: feed) == CommandResult {
+      stdout: """
+        Case 1: Acme, held by Mallory (1 name, 1 known to be in use)
+          acme.com: has the whole mark, in use
+            at 5, remove the ending ".com"
+
+        3 screened, 2 close: 1 in cases, 1 held by the mark's owner, 0 dropped
+
+        """,
+    }
+
+    expect Peers.batches == [["acme.org", "acme.com"]]
+  })
+}
+
 test "a name is still reported when the service refuses or is down" with scenarios {
   with_tool(() => {
     status = each(403, 500)
