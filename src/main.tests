@@ -142,6 +142,37 @@ test "a byte-order mark where two feeds were joined doesn't spoil the line" with
   })
 }
 
+table FeedLine | text: Str {
+  blank        | ""
+  comment      | " # Tuesday"
+  owned        | "acme.org"
+  padded       | " acme.test\r"
+  encoded      | "xn--cme-5cd.test"
+  unrelated    | "flowers.test"
+  malformed    | "acme"
+}
+
+// Each part is a file, with its lines and whether it begins with a byte-order mark.
+type Parts = List<(Bool, List<FeedLine>)> where it.size <= 6
+
+test "joined feeds give the same lookups and report with byte-order marks as without" (parts: Parts)
+    with scenarios {
+  run_as_written()
+  with_tool(() => {
+    var bare = "", marked = ""
+    for (has_mark, lines) in parts {
+      text = lines.first_items(3).map(line => "{line.text}\n").join("")
+      bare.add(text)
+      marked.add(if has_mark { "\u{feff}{text}" } else { text })
+    }
+
+    expected = run_command("screen marks", input: bare)
+    asked = Peers.batches.flatten()
+    expect run_command("screen marks", input: marked) == expected
+    expect Peers.batches.flatten() == asked + asked
+  })
+}
+
 test "a name is still reported when the service refuses or is down" with scenarios {
   with_tool(() => {
     status = each(403, 500)
