@@ -30,7 +30,8 @@ To watch it shed a flood, with a line of JSON for each outcome as it happens:
 the backlog's size and the service's limits.
 
 - **MARKS** is CSV with the columns `mark` and `owner`. Repeat a mark to give it more owners.
-- **FEED** has a name on each line, in Unicode or Punycode. Blank lines and `#` lines are ignored.
+- **FEED** has a name on each line, in Unicode or Punycode. Blank lines and `#` lines are ignored,
+  and so is a byte-order mark at the start of any line.
 - **The service** is at the address in `LOOKUP_URL`. It gets `POST /lookup` with
   `{"names":["acm3.test"]}`, and answers `{"records":{"acm3.test":{"holder":"Mallory","in_use":true}}}`.
   A holder may be null, and a name that it doesn't know is left out.

@@ -11,6 +11,8 @@ import ./watchlist { Watchlist }
 // Lookups only make progress between jobs, so each is kept short.
 const lines_per_job = 64
 
+const byte_order_mark = "\u{feff}"
+
 pub type Intake { feed: io.Reader, line_number: Int = 0 }
 
 type Verdict = no_name | malformed(Problem) | unrelated | close(Suspect)
@@ -53,8 +55,8 @@ fn screen_lines(lines: [List<u8>], watchlist: Watchlist) -> List<Verdict> {
 
 fn screen_line(line: [u8], watchlist: Watchlist) -> Verdict {
   // A name is passed on with a match for every mark that it contains.
-  claim if not line.trim().is_empty() and line.trim()[0] != '#' {
-    if domains.parse(line) returns domain {
+  claim if not content(line).is_empty() and content(line)[0] != '#' {
+    if domains.parse(content(line)) returns domain {
       every mark in watchlist.marks {
         if contains_whole(domain, mark.value) {
           result is :close(suspect)
@@ -65,7 +67,17 @@ fn screen_line(line: [u8], watchlist: Watchlist) -> Verdict {
     }
   }
 
-  if line.trim() is [] | ['#', ..] { return :no_name }
-  domain = Frozen.of(domains.parse(line) catch problem { return :malformed(problem) })
+  name = content(line)
+  if name is [] | ['#', ..] { return :no_name }
+  domain = Frozen.of(domains.parse(name) catch problem { return :malformed(problem) })
   :close(Suspect.of(domain, watchlist.screen(domain)) else return :unrelated)
+}
+
+// Where feeds were joined, a line starts with the byte-order mark of each file that began there.
+fn content(line: [u8]) -> [u8] {
+  claim if not line.starts_with(byte_order_mark) { result == line.trim() }
+
+  var rest = line
+  while rest.strip_prefix(byte_order_mark) is some(after) { rest = after }
+  rest.trim()
 }
