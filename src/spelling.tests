@@ -91,3 +91,13 @@ test "a letter that's two joined together is a lookalike of the two, anywhere in
       and found.edits.map(change => change.kind) == [:lookalike, :ending]
   }
 }
+
+test "a Thai or Lao mark is whole in the name that spells its vowel as two characters" {
+  (title, letters) = each(("ท\u{e33}ดี", "ท\u{e4d}\u{e32}ดี"), ("ຄ\u{eb3}ດີ", "ຄ\u{ecd}\u{eb2}ດີ"))
+  expect scores(title, "{letters}.com") == [100]
+  expect samples.mark_list([title])[0].letters == letters.char_list()
+}
+
+test "a Thai mark is whole in its Punycode name" {
+  expect scores("ท\u{e33}ดี", "xn--l3cf5fn1j.net") == [100]
+}
