@@ -101,3 +101,20 @@ test "a Thai or Lao mark is whole in the name that spells its vowel as two chara
 test "a Thai mark is whole in its Punycode name" {
   expect scores("ท\u{e33}ดี", "xn--l3cf5fn1j.net") == [100]
 }
+
+test "a mark is whole in the name that's registered for it, whatever letter that has to respell" {
+  for c in characters(each(blocks)).filter(unicode.is_letter) {
+    registered = unicode.nfkc("ac{c}me").replace(" ", "")
+    if registered == "ac{c}me" { continue }
+    expect (c, scores("Ac{c}me", "my-{registered}.test")) == (c, [100])
+  }
+}
+
+// Keyboards have these, though a registered name can't.
+test "a name that has two letters as one character is reported, wherever the mark is in it" {
+  double = each("\u{e33}", "\u{eb3}", "ໜ", "ໝ", "և")
+  title = each("{double}", "k{double}", "k{double}do", "k{double}".repeat(3), double.repeat(25))
+  for before in ["", "my", "my-"] {
+    for after in ["", "up", "-up"] { expect scores(title, "{before}{title}{after}.test") is [_] }
+  }
+}
