@@ -16,8 +16,7 @@
 - **Are two marks with the same letters one mark?** Here they are. Disney and Disney+ get the first
   row's title and share their owners, so either owner's names stay out of the other's cases.
 - **Which other spellings are the whole mark?** Here `strasse` is only a lookalike of Straße, and
-  `ışık` of IŞIK, so they can be dropped. `baer` isn't reported for Bär, nor `atandt` for AT&T. A
-  Thai mark with the vowel ำ can be missed in a name that has it as two characters, as IDNA requires.
+  `ışık` of IŞIK, so they can be dropped. `baer` isn't reported for Bär, nor `atandt` for AT&T.
 - **Can the feed have names that IDNA forbids?** Here they're screened as they are, so that they
   can't pass for a repeat of the real name. So `ａｃｍｅ.test` is only a lookalike, even of the mark
   ＡＣＭＥ, and Punycode that decodes to capitals or unmerged accents may be inexact too.
@@ -33,6 +32,9 @@
 ## Other rules
 - A mark is compared as its letters and digits in lower case, so the edits for Blue Finch end at
   `bluefinch`. Its wide letters, ligatures and raised digits become plain ones, so H²O is `h2o`.
+- A mark's other letters are spelled as a registered name has to spell them, so ｿﾆｰ is `ソニー`. Thai's
+  ำ, Lao's ຳ, ໜ and ໝ, and Armenian's և are each two letters. A name that has the single character in
+  their place is still reported, as inexact.
 - A Punycode name is compared, and edited, as the text that it decodes to. A label that isn't valid
   Punycode is compared as it's written.
 - A name has the whole mark if it has those letters in a row, ignoring separators. Those are

@@ -3,7 +3,7 @@
 part proofs/alignment
 
 import ./edits { Step, are_true_steps, is_true_step, is_typo }
-import ./shapes { has_shape, is_same_letter, joined, shape }
+import ./shapes { has_shape, is_double_letter, is_same_letter, joined, shape }
 import ./spelling { is_separator }
 
 const lookalike_cost = 1
@@ -11,6 +11,9 @@ const swap_cost = 7
 const typo_cost = 8
 const separate_words_cost = 1
 const joined_words_cost = 2
+
+// The most that the words on both sides of a mark can cost.
+pub const max_words_cost = 2 * joined_words_cost
 
 pub data Alignment { cost: Size, steps: List<Step> }
 
@@ -34,7 +37,7 @@ pub fn align(name: [Char], searched: Size, mark: [Char]) -> Alignment {
   claim are_true_steps(name, mark, 0, 0, result.steps)
   claim swap_cost * result.steps.count(step => is_typo(step.kind)) <= result.cost
   claim every end in 0..searched + 1 {
-    if reaches(name, end, mark, mark.size) { result.cost <= 2 * joined_words_cost }
+    if reaches(name, end, mark, mark.size) { result.cost <= max_words_cost }
   }
 
   grid = Grid.of(name, searched, mark)
@@ -158,7 +161,8 @@ fn each_last_step(
   }
 
   if j > 0 and joined(mark[j - 1], mark[j]) == name_shapes[i] {
-    offer(Step { kind: :lookalike, taken: 1, given: 2 }, lookalike_cost)
+    cost = if is_double_letter(name[i]) { 0 } else { lookalike_cost }
+    offer(Step { kind: :lookalike, taken: 1, given: 2 }, cost)
   }
 
   if i > 0 and j > 0 and name[i - 1] == mark[j] and name[i] == mark[j - 1] {

@@ -1,11 +1,11 @@
 // Decides whether a name is close to a mark, and how close.
 part proofs/matches
 
-import ./alignment { reaches }
+import ./alignment { max_words_cost, reaches }
 import ./domains { Domain }
 import ./edits { Edit, are_true_edits, edited, is_typo, of_steps }
 import ./marks { Mark }
-import ./shapes { is_same_letter }
+import ./shapes { is_double_letter, is_same_letter, split }
 import ./spelling { is_separator }
 
 const weakest_score = 50
@@ -76,10 +76,26 @@ pub fn compare(domain: Frozen<Domain>, mark: Frozen<Mark>) -> Match? {
 
   searched = if mark.has_ending { domain.chars.size } else { domain.ending_at }
   best = alignment.align(domain.chars, searched, mark.letters)
-  is_whole = has_run(domain.chars[..searched].filter(c => not is_separator(c)), mark.letters)
+  letters = domain.chars[..searched].filter(c => not is_separator(c))
   proof whole_mark_is_reached(domain.chars, searched, mark.letters)
-  score = if is_whole { whole_score } else { try inexact_score(best.cost, mark.letters.size) }
+  score = if has_run(letters, mark.letters) {
+    whole_score
+  } else if inexact_score(best.cost, mark.letters.size) is some(inexact) {
+    inexact
+  } else if best.cost <= max_words_cost and has_run(spelled_out(letters), mark.letters) {
+    // A short mark allows few added words, but this name only differs in how it was typed.
+    weakest_score
+  } else {
+    return none
+  }
+
   Match { domain, mark, score, edits: of_steps(domain.chars, mark.letters, best.steps) }
+}
+
+fn spelled_out(letters: [Char]) -> List<Char> {
+  letters.flat_map(c => {
+    if is_double_letter(c) and split(c) is some((first, second)) { [first, second] } else { [c] }
+  })
 }
 
 fn has_run(letters: [Char], run: [Char]) -> Bool {

@@ -67,26 +67,40 @@ table plain_shape(c: Char) -> Char {
   else                            => c
 }
 
+// Thai, Lao and Armenian are typed with these, but a mark's letters and a registered name have two
+// characters for each.
+pub fn is_double_letter(c: Char) -> Bool { c is '\u{e33}' | '\u{eb3}' | 'ໜ' | 'ໝ' | 'և' }
+
 // The letter that two letters look like, or stand for, when they're side by side.
 pub table joined(first: Char, second: Char) -> Char? {
-  'r' | 'n' => 'm'
-  'v' | 'v' => 'w'
-  'c' | 'l' => 'd'
-  's' | 's' => 'ß'
-  'a' | 'e' => 'æ'
-  'o' | 'e' => 'œ'
-  _   | _   => none
+  'r'       | 'n'       => 'm'
+  'v'       | 'v'       => 'w'
+  'c'       | 'l'       => 'd'
+  's'       | 's'       => 'ß'
+  'a'       | 'e'       => 'æ'
+  'o'       | 'e'       => 'œ'
+  '\u{e4d}' | '\u{e32}' => '\u{e33}'
+  '\u{ecd}' | '\u{eb2}' => '\u{eb3}'
+  'ຫ'       | 'ນ'       => 'ໜ'
+  'ຫ'       | 'ມ'       => 'ໝ'
+  'ե'       | 'ւ'       => 'և'
+  _         | _         => none
 }
 
 // The two letters that look like this one.
 pub table split(letter: Char) -> (Char, Char)? {
-  'm'  => ('r', 'n')
-  'w'  => ('v', 'v')
-  'd'  => ('c', 'l')
-  'ß'  => ('s', 's')
-  'æ'  => ('a', 'e')
-  'œ'  => ('o', 'e')
-  else => none
+  'm'       => ('r', 'n')
+  'w'       => ('v', 'v')
+  'd'       => ('c', 'l')
+  'ß'       => ('s', 's')
+  'æ'       => ('a', 'e')
+  'œ'       => ('o', 'e')
+  '\u{e33}' => ('\u{e4d}', '\u{e32}')
+  '\u{eb3}' => ('\u{ecd}', '\u{eb2}')
+  'ໜ'       => ('ຫ', 'ນ')
+  'ໝ'       => ('ຫ', 'ມ')
+  'և'       => ('ե', 'ւ')
+  else      => none
 }
 
 claim every first: Char, second: Char, letter: Char {

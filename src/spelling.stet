@@ -10,10 +10,12 @@ pub fn letters_of(title: Str) -> List<Char> {
   unicode.nfc(unicode.lower(plain)).char_list().filter(is_spelled)
 }
 
-// A name has to spell Ａ, ﬁ and ² in ASCII. A symbol such as ™ isn't part of the mark.
+// A name has to spell Ａ, ﬁ and ² in ASCII, and any letter in its plain form, which for Thai's
+// U+0E33 is two characters. A symbol such as ™ isn't part of the mark.
 fn unstyled(c: Char) -> Text {
   plain = unicode.nfkc("{c}")
-  if plain.is_ascii() and not unicode.is_punctuation_or_symbol(c) { plain } else { "{c}" }
+  stands_for_ascii = plain.is_ascii() and not unicode.is_punctuation_or_symbol(c)
+  if stands_for_ascii or is_spelled(c) { plain } else { "{c}" }
 }
 
 // A name may have these between a mark's letters. They're what a mark leaves out, except for a
