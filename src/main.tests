@@ -472,3 +472,104 @@ test "a made-up feed and service give a report, with no calls" with scenarios {
     }
   })
 }
+
+// `rows` is the list of marks, and `names` is the feed, with spaces for its line breaks.
+fn expect_made_up_report(rows: [Str], names: Str, printed: Str, options: Str = "") {
+  run_as_written()
+  with_tool(() => {
+    scenarios.write_file("marks", "mark,owner\n{rows.join("\n")}\n")
+    expect run_command("screen marks --made-up {options}", input: names.replace(" ", "\n"))
+      == CommandResult { stdout: printed }
+  })
+}
+
+test "an ending such as .co.uk doesn't complete a mark" with scenarios {
+  rows: [Str] = [
+    "Tesco,Tesco Stores Ltd",
+    "Cisco,Cisco Systems",
+    "Viacom,Viacom Inc",
+    "Shop,Shop Ltd",
+  ]
+  names =
+    "estates.co.uk francis.co.uk bolivia.com.br plates.co.nz estates.co tes.com.au flowers.shop"
+  expect_made_up_report(
+    rows,
+    names,
+    "7 screened, 0 close: 0 in cases, 0 held by the mark's owner, 0 dropped\n",
+  )
+}
+
+test "a match before such an ending is explained as any other" with scenarios {
+  rows: [Str] = ["Tesco,Tesco Stores Ltd", "Stays.com,Stays BV"]
+  names = "tesco.co.uk tecso.co.uk tesco-shop.com.au mystays.com.au"
+  expect_made_up_report(rows, names, """
+    Case 1: Tesco, held by J. Mallory (1 name, 1 known to be in use)
+      tesco.co.uk: has the whole mark, in use
+        at 6, remove the ending ".co.uk"
+
+    Case 2: Tesco, held by Quickflip LLC (2 names, 1 known to be in use)
+      tesco-shop.com.au: has the whole mark, in use
+        at 6, remove the added "-shop"
+        at 11, remove the ending ".com.au"
+      tecso.co.uk: scores 61, not in use
+        at 3, swap "cs" to "sc"
+        at 6, remove the ending ".co.uk"
+
+    Case 3: Stays.com, held by Parkside Domains (1 name, 1 known to be in use)
+      mystays.com.au: has the whole mark, in use
+        at 1, remove the added "my"
+        at 8, remove the separator "."
+        at 12, remove the ending ".au"
+
+    4 screened, 4 close: 4 in cases, 0 held by the mark's owner, 0 dropped
+
+    """)
+}
+
+test "a mark that runs into the ending is whole, and isn't dropped" with scenarios {
+  rows: [Str] = ["Instagram,Instagram LLC", "Tesco,Tesco Stores Ltd"]
+  names = "instagr.am my-instagr.am tes.co tes.co.uk"
+  expect_made_up_report(
+    rows,
+    names,
+    """
+      Case 1: Instagram, holder not disclosed (1 name, 1 known to be in use)
+        my-instagr.am: has the whole mark, in use
+          at 1, remove the added "my-"
+          at 11, remove the separator "."
+
+      Case 2: Tesco, held by Quickflip LLC (2 names, 0 known to be in use)
+        tes.co: has the whole mark, not in use
+          at 4, remove the separator "."
+        tes.co.uk: has the whole mark, not in use
+          at 4, remove the separator "."
+          at 7, remove the ending ".uk"
+
+      4 screened, 4 close: 3 in cases, 1 held by the mark's owner, 0 dropped
+
+      """,
+    "--backlog 0",
+  )
+}
+
+test "co is only part of the ending between a label and two letters" with scenarios {
+  rows: [Str] = ["Co,Co Ltd", "Tesco,Tesco Stores Ltd"]
+  names = "co.uk flowers.co.uk estates.co.example"
+  expect_made_up_report(rows, names, """
+    Case 1: Co, held by J. Mallory (2 names, 1 known to be in use)
+      estates.co.example: has the whole mark, in use
+        at 1, remove the added "estates."
+        at 11, remove the ending ".example"
+      co.uk: has the whole mark, not in use
+        at 3, remove the ending ".uk"
+
+    Case 2: Tesco, held by J. Mallory (1 name, 1 known to be in use)
+      estates.co.example: has the whole mark, in use
+        at 1, remove the added "esta"
+        at 8, remove the separator "."
+        at 11, remove the ending ".example"
+
+    3 screened, 2 close: 2 in cases, 0 held by the mark's owner, 0 dropped
+
+    """)
+}
