@@ -30,19 +30,33 @@ pub type Match {
   // The top score goes to every name that contains the whole mark, and to no other.
   claim (@score == whole_score) == contains_whole(@domain.value, @mark.value)
 
-// The mark's letters are all there in a row, perhaps with separators between them. The name's last
-// label only counts if the mark has one too, or a mark such as Shop would be in every .shop name.
+// The mark's letters are all there in a row, perhaps with separators between them. The name's ending
+// is only searched if the mark has one too, or a mark such as Shop would be in every .shop name.
 pub spec fn contains_whole(domain: Domain, mark: Mark) -> Bool {
   searched = if mark.has_ending { domain.chars[..] } else { domain.chars[..domain.ending_at] }
   occurs_in(mark.letters, letters_in(searched))
+    or any end in domain.ending_at + 1..domain.chars.size + 1 {
+      runs_into_ending(domain, end, mark.letters)
+    }
 }
 
-pub spec fn letters_in(name: [Char]) -> [Char] {
-  name.filter(c => if Int(c) < 128 {
-    c != '-' and c != '_' and c != '.'
-  } else {
-    not is_separator(c)
-  })
+// The letters begin a word before the ending, and stop at `end` with a label, as in instagr.am.
+spec fn runs_into_ending(domain: Domain, end: Int, letters: [Char]) -> Bool {
+  name = domain.chars
+  domain.ending_at < end <= name.size
+    and (end == name.size or name[end] == '.')
+    and counts(name[end - 1])
+    and any start in 0..domain.ending_at {
+      (start == 0 or not counts(name[start - 1]))
+        and counts(name[start])
+        and spells(letters_in(name[start..end]), letters)
+    }
+}
+
+pub spec fn letters_in(name: [Char]) -> [Char] { name.filter(counts) }
+
+spec fn counts(c: Char) -> Bool {
+  if Int(c) < 128 { c != '-' and c != '_' and c != '.' } else { not is_separator(c) }
 }
 
 spec fn occurs_in(part: [Char], whole: [Char]) -> Bool {

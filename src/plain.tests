@@ -12,14 +12,46 @@ const lookalikes: List<(Text, Text)> = [
 // By the mark's size. Longer marks have the last one.
 const limits: List<Int> = [0, 1, 1, 3, 8, 9, 11, 11, 13, 13, 13, 20]
 
-// `stem` is a name without its ending, and has no dot.
-pub fn score(stem: Str, mark: Str) -> Int? {
-  if stem.replace("-", "").contains(mark) { return 100 }
+const second_levels: List<Text> = ["co", "com", "net", "org", "gov", "edu", "ac"]
+
+// Returns the name without its ending.
+fn stem_of(name: Str) -> Text {
+  labels = name.split('.').list()
+  last = labels[labels.size - 1]
+  has_two = labels.size >= 3
+    and second_levels.any(label => label == labels[labels.size - 2])
+    and last.size == 2
+    and last.bytes.all(byte => byte.is_letter())
+  labels[..labels.size - if has_two { 2 } else { 1 }].join(".")
+}
+
+fn is_gap(text: Str) -> Bool { text == "-" or text == "." }
+fn without_gaps(text: Str) -> Text { text.replace("-", "").replace(".", "") }
+
+// The mark is all of the name from the start of a word in the stem to the end of a label.
+fn is_spread_over_labels(name: Str, stem: Str, mark: Str) -> Bool {
+  labels = name.split('.').list()
+  for count in 1..=labels.size {
+    text = labels[..count].join(".")
+    if text.ends_with("-") { continue }
+    for at in 0..min(stem.size, text.size) {
+      if at > 0 and text[at - 1] is not '-' | '.' { continue }
+      if not is_gap(first(text[at..])) and without_gaps(text[at..]) == mark { return true }
+    }
+  }
+
+  false
+}
+
+// The mark has no ending of its own.
+pub fn score(name: Str, mark: Str) -> Int? {
+  stem = stem_of(name)
+  if without_gaps(stem).contains(mark) or is_spread_over_labels(name, stem, mark) { return 100 }
 
   limit = limits[min(mark.char_count(), limits.size - 1)]
   var costs = List<Int>(), before = "", rest = "{stem}"
   loop {
-    cost = if before == "" { 0 } else if before.ends_with("-") { 1 } else { 2 }
+    cost = if before == "" { 0 } else if before.ends_with("-") or before.ends_with(".") { 1 } else { 2 }
     read(rest, mark, cost, limit, false, edit costs)
     if rest == "" { break }
     before.add(first(rest))
@@ -33,11 +65,11 @@ pub fn score(stem: Str, mark: Str) -> Int? {
 fn read(name: Str, mark: Str, cost: Int, limit: Int, has_begun: Bool, edit costs: List<Int>) {
   if cost > limit { return }
   if has_begun and name != "" {
-    read(after(name), mark, cost + if first(name) == "-" { 0 } else { 8 }, limit, true, edit costs)
+    read(after(name), mark, cost + if is_gap(first(name)) { 0 } else { 8 }, limit, true, edit costs)
   }
 
   if mark == "" {
-    total = cost + if name == "" { 0 } else if first(name) == "-" { 1 } else { 2 }
+    total = cost + if name == "" or first(name) == "." { 0 } else if first(name) == "-" { 1 } else { 2 }
     if total <= limit { costs.push(total) }
     return
   }

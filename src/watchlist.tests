@@ -61,9 +61,9 @@ test "the index misses no match for a mark of any length" {
 }
 
 // Returns the title and score of each match. The titles have to be spelled as their letters are.
-fn expect_plain_scores(watchlist: Watchlist, stem: Str) -> List<(Text, Int)> {
-  expected = watchlist.marks.filter_map(mark => (mark.title, try plain.score(stem, mark.title)))
-  found = watchlist.screen(samples.domain("{stem}.test"))
+fn expect_plain_scores(watchlist: Watchlist, name: Str) -> List<(Text, Int)> {
+  expected = watchlist.marks.filter_map(mark => (mark.title, try plain.score(name, mark.title)))
+  found = watchlist.screen(samples.domain(name))
   expect found.map(each => (each.mark.title, Int(each.score))) == expected
   expected
 }
@@ -78,7 +78,21 @@ test "every short slip, at either end of a mark or inside it, scores as in a pla
   (before, after) = each(("", ""), ("", "odo"), ("odo", ""), ("od", "do"))
   titles = every_word("rnm", 3).map(word => "{before}{word}{after}")
   watchlist = Watchlist(samples.mark_list(titles.map(title => title[..])))
-  for word in every_word("rnm-", 3) { _ = expect_plain_scores(watchlist, "{before}{word}{after}") }
+  for word in every_word("rnm-", 3) {
+    _ = expect_plain_scores(watchlist, "{before}{word}{after}.test")
+  }
+}
+
+test "wherever a mark lies around a name's ending, it scores as in a plain search" {
+  middle = each("", ".co", ".com", ".net", ".org", ".gov", ".edu", ".ac", ".c0", ".co-", ".co.co")
+  letters = middle.replace(".", "").replace("-", "")
+  titles = ["tes{letters}", "tes{letters}uk", "tes{letters}u", "s{letters}", "{letters}uk", "co"]
+  watchlist = Watchlist(samples.mark_list(titles.map(title => title[..])))
+  for first in ["tes", "my-tes", "my.tes", "estates", "te-s", "tes-", "tse", "co", "x--", "tesco"] {
+    for last in ["uk", "co", "com", "u", "u0", "uñ", "ñ", "-uk", "uk-", "u-k"] {
+      _ = expect_plain_scores(watchlist, "{first}{middle}.{last}")
+    }
+  }
 }
 
 // Each mark after the first keeps a start of an earlier one, so they share much of the index.
@@ -107,7 +121,7 @@ test "among many marks that start alike, a name gets the scores that a plain sea
   for word in words {
     name = samples.misspelled(word, List.filled_by(rng.below(4), _ => random_slip(edit rng)))
     (before, after) = (["", "my", "my-"][rng.below(3)], ["", "up", "-up"][rng.below(3)])
-    expected = expect_plain_scores(watchlist, "{before}{name.trim_suffix(".test")}{after}")
+    expected = expect_plain_scores(watchlist, "{before}{name.trim_suffix(".test")}{after}.test")
     inexact_count += expected.count(((title, score)) => title.char_count() > 3 and score < 100)
   }
 
