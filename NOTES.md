@@ -10,9 +10,6 @@
   though it may be the owner's.
 - **Is a short mark inside another word "the whole mark"?** Here it is, so `pacmen.test` is never
   dropped if Acme is a mark. Enough such names leave the backlog no room for inexact matches.
-- **Where does a name's ending start?** Here it's the last label. So `estates.co.uk` has the whole
-  mark Tesco and is never dropped, while `instagr.am` isn't reported for Instagram, nor `stays.net`
-  for Stays.com. Telling `.co.uk` from a name would take a list of public suffixes.
 - **Are two marks with the same letters one mark?** Here they are. Disney and Disney+ get the first
   row's title and share their owners, so either owner's names stay out of the other's cases.
 - **Which other spellings are the whole mark?** Here `strasse` is only a lookalike of Straße, and
@@ -42,8 +39,8 @@
 - Accents count, so `cafe` is only a lookalike of Café. But an accent that Unicode can't merge into
   its letter is a separator. Greek's σ and ς are the same letter, and Turkish İ is a capital i.
 - ß, æ and œ are lookalikes of ss, ae and oe.
-- A name's last label is only searched for a mark that has one, such as Stays.com. Otherwise the
-  mark Shop would be in every `.shop` name.
+- A name that has the whole mark both before its ending and running into it is explained by the
+  first. README.md says what an ending is, and when a mark may run into it.
 - A mark of up to 3 letters allows no typo, one of up to 10 allows one, and a longer one allows two.
   A short mark also allows fewer lookalikes and added words.
 - A whole mark scores 100, and other matches 50 to 99. A name waits with its best match's score.

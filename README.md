@@ -47,6 +47,24 @@ On four cores, a million names took 9 s against 1,000 marks, and 32 s against 10
 saved between runs. A run keeps about 1 KB in memory for each name that's waiting or in a case, and
 about 120 bytes for each that it dropped.
 
+## Endings and spellings
+A name's ending is its last label. It's the last two if the last is two ASCII letters, the one
+before is `co`, `com`, `net`, `org`, `gov`, `edu` or `ac`, and another label comes before that.
+
+The ending isn't searched, so `estates.co.uk` isn't reported for Tesco, nor `flowers.shop` for Shop.
+But a name has the whole mark if the mark's letters are in a row, ignoring separators, begin before
+the ending, at the name's start or just after a separator, and stop at the end of a label. So
+`my-instagr.am` and `tes.co.uk` are whole. A mark with an ending of its own, such as Stays.com, is
+searched for in all of the name.
+
+There's no list of public suffixes, so these rules have limits:
+- Other endings of two labels, such as `.ne.jp` and `.uk.com`, aren't known. Their first label is
+  searched, so `magazi.ne.jp` and `lazi.ne.jp` both have the whole mark Zine.
+- A label such as `co` is taken for part of the ending even where it's somebody's own name, so
+  `www.co.de` isn't reported for Co.
+- Only an exact mark that starts a word runs into the ending. `1nstagr.am`, `myinstagr.am` and
+  `tes.com.au` aren't reported.
+
 ## What's proved
 Each item ends with where its proof stops. What lies beyond is only tested.
 

@@ -13,7 +13,7 @@ pub type Domain {
   // What a person sees, with Punycode decoded.
   pub readonly chars: List<Char>,
 
-  // The position of the last dot in `chars`.
+  // The position in `chars` of the dot that starts the ending, such as .com or .co.uk.
   pub readonly ending_at: Size,
 } where ending_at < chars.size
 
@@ -36,8 +36,20 @@ pub fn parse(line: [u8]) -> Domain {
     chars.append(parse_label(label))
   }
 
-  ending_at = chars.find_last('.') else fail Problem.no_ending
+  ending_at = find_ending(chars) else fail Problem.no_ending
   Domain { registered, chars, ending_at }
+}
+
+fn find_ending(chars: [Char]) -> Size? {
+  last = try chars.find_last('.')
+  if chars[last + 1..] is not ['a'..='z', 'a'..='z'] { return last }
+  previous = chars[..last].find_last('.') else return last
+  if is_second_level(text_of(chars[previous + 1..last])) { previous } else { last }
+}
+
+// Many countries register names under these.
+fn is_second_level(label: Str) -> Bool {
+  label is "co" | "com" | "net" | "org" | "gov" | "edu" | "ac"
 }
 
 fn parse_label(label: Str) -> List<Char> {

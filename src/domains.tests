@@ -1,7 +1,20 @@
 test "case, surrounding spaces and a final dot don't matter" {
   domain = parse("  WWW.Acme.Co.UK. ")
   expect domain.registered == "www.acme.co.uk" and domain.shown() == "www.acme.co.uk"
-  expect domain.ending_at == 11
+  expect domain.ending_at == 8
+}
+
+fn ending_of(name: Str) -> Text {
+  domain = parse(name)
+  text_of(domain.chars[domain.ending_at..])
+}
+
+test "an ending is two labels only if they're like co.uk, and follow another" {
+  second = each("co", "com", "net", "org", "gov", "edu", "ac")
+  expect ending_of("a.{second}.nz") == ".{second}.nz" and ending_of("{second}.nz") == ".nz"
+  expect ending_of("a.{second}.{second}.nz") == ".{second}.nz"
+  expect ending_of("a.ne.jp") == ".jp" and ending_of("a.x{second}.nz") == ".nz"
+  for last in ["n", "nzl", "n2", "рф"] { expect ending_of("a.{second}.{last}") == ".{last}" }
 }
 
 test "each spelling of an international name is shown alike" {

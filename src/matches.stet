@@ -30,8 +30,9 @@ pub type Match {
   // The top score goes to every name that contains the whole mark, and to no other.
   claim (@score == whole_score) == contains_whole(@domain.value, @mark.value)
 
-// The mark's letters are all there in a row, perhaps with separators between them. The name's ending
-// is only searched if the mark has one too, or a mark such as Shop would be in every .shop name.
+// The mark's letters are all there in a row, perhaps with separators between them. The name's
+// ending is only searched if the mark has one too, or a mark such as Shop would be in every .shop
+// name.
 pub spec fn contains_whole(domain: Domain, mark: Mark) -> Bool {
   searched = if mark.has_ending { domain.chars[..] } else { domain.chars[..domain.ending_at] }
   occurs_in(mark.letters, letters_in(searched))
@@ -88,9 +89,9 @@ pub fn compare(domain: Frozen<Domain>, mark: Frozen<Mark>) -> Match? {
   claim if contains_whole(domain.value, mark.value) { result is not none }
   claim if result is some(found) { found.domain == domain and found.mark == mark }
 
-  searched = if mark.has_ending { domain.chars.size } else { domain.ending_at }
+  searched = searched_size(domain.value, mark.value)
   best = alignment.align(domain.chars, searched, mark.letters)
-  letters = domain.chars[..searched].filter(c => not is_separator(c))
+  letters = without_separators(domain.chars[..searched])
   proof whole_mark_is_reached(domain.chars, searched, mark.letters)
   score = if has_run(letters, mark.letters) {
     whole_score
@@ -104,6 +105,50 @@ pub fn compare(domain: Frozen<Domain>, mark: Frozen<Mark>) -> Match? {
   }
 
   Match { domain, mark, score, edits: of_steps(domain.chars, mark.letters, best.steps) }
+}
+
+// Returns how much of the name to look for the mark in. A mark without an ending is only followed
+// into the name's if that's the one place where it's whole.
+fn searched_size(domain: Domain, mark: Mark) -> Size {
+  claim result <= domain.chars.size
+  claim contains_whole(domain, mark) == occurs_in(mark.letters, letters_in(domain.chars[..result]))
+
+  prove if contains_whole(domain, mark) { occurs_in(mark.letters, letters_in(domain.chars)) } by {
+    whole_mark_occurs(domain, mark)
+  }
+
+  if mark.has_ending { return domain.chars.size }
+  for end in domain.ending_at + 1..domain.chars.size + 1 {
+    if ends_label_with(domain, end, mark.letters) {
+      is_whole_before = has_run(without_separators(domain.chars[..domain.ending_at]), mark.letters)
+      proof run_into_ending_occurs(domain, end, mark.letters, end)
+      return if is_whole_before { domain.ending_at } else { end }
+    }
+  }
+
+  domain.ending_at
+}
+
+fn ends_label_with(domain: Domain, end: Int, letters: [Char]) -> Bool {
+  require domain.ending_at < end <= domain.chars.size
+  claim result == runs_into_ending(domain, end, letters)
+
+  name = domain.chars
+  if (end < name.size and name[end] != '.') or is_separator(name[end - 1]) { return false }
+  for start in reverse 0..domain.ending_at {
+    if is_separator(name[start]) or (start > 0 and not is_separator(name[start - 1])) { continue }
+    word = without_separators(name[start..end])
+    if word.size > letters.size { return false }
+    if word.size == letters.size and has_same_letters(word, letters) { return true }
+  }
+
+  false
+}
+
+fn without_separators(name: [Char]) -> List<Char> {
+  claim result == letters_in(name)
+
+  name.filter(c => not is_separator(c))
 }
 
 fn spelled_out(letters: [Char]) -> List<Char> {

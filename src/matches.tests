@@ -11,11 +11,21 @@ test "a name with the whole mark has the top score, wherever the mark is" {
   expect score("taxis.test", "X") == 100
 }
 
-test "the last label only counts for a mark that has one" {
+test "the ending is only searched for a mark that has one" {
   expect score("flowers.shop", "Shop") is none
   expect score("estates.com", "Tesco") is none
   expect score(each("mystays.com", "stays-com.test"), "Stays.com") == 100
   expect score("st4ys.com", "Stays.com") == 96
+}
+
+test "only an exact mark runs into the ending" {
+  expect score(each("1nstagr.am", "instagr.an", "myinstagr.am", "instagr.amp"), "Instagram") is none
+  expect score(each("my_instagr.am", "my♥instagr.am", "in.sta-gr.am"), "Instagram") == 100
+}
+
+test "a mark that's whole before the ending is explained there, though it runs into it too" {
+  found = compare(samples.domain("mytesco.tes.co"), samples.mark_list(["Tesco"])[0])
+  expect found?.edits.map(change => domains.text_of(change.from)) == ["my", ".tes.co"]
 }
 
 test "lookalikes beat swaps, which beat other typos, and added words weaken each" {

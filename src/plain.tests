@@ -51,7 +51,14 @@ pub fn score(name: Str, mark: Str) -> Int? {
   limit = limits[min(mark.char_count(), limits.size - 1)]
   var costs = List<Int>(), before = "", rest = "{stem}"
   loop {
-    cost = if before == "" { 0 } else if before.ends_with("-") or before.ends_with(".") { 1 } else { 2 }
+    cost = if before == "" {
+      0
+    } else if before.ends_with("-") or before.ends_with(".") {
+      1
+    } else {
+      2
+    }
+
     read(rest, mark, cost, limit, false, edit costs)
     if rest == "" { break }
     before.add(first(rest))
@@ -69,7 +76,8 @@ fn read(name: Str, mark: Str, cost: Int, limit: Int, has_begun: Bool, edit costs
   }
 
   if mark == "" {
-    total = cost + if name == "" or first(name) == "." { 0 } else if first(name) == "-" { 1 } else { 2 }
+    total = cost
+      + if name == "" or first(name) == "." { 0 } else if first(name) == "-" { 1 } else { 2 }
     if total <= limit { costs.push(total) }
     return
   }
