@@ -59,7 +59,7 @@ searched for in all of the name.
 
 There's no list of public suffixes, so these rules have limits:
 - Other endings of two labels, such as `.ne.jp` and `.uk.com`, aren't known. Their first label is
-  searched, so `magazi.ne.jp` and `lazi.ne.jp` both have the whole mark Zine.
+  searched, so `lazi.ne.jp` has the whole mark Zine.
 - A label such as `co` is taken for part of the ending even where it's somebody's own name, so
   `www.co.de` isn't reported for Co.
 - Only an exact mark that starts a word runs into the ending. `1nstagr.am`, `myinstagr.am` and
@@ -72,11 +72,14 @@ Each item ends with where its proof stops. What lies beyond is only tested.
   that it says: a swap is a swap, and added words lie outside the mark. A match has no more typos
   than NOTES.md allows, and none if the name has the whole mark. The proof takes the program's word
   for which characters look alike or are separators, and stops before printing.
-- **Whole marks.** A line whose name contains a listed mark, as NOTES.md defines that, gets a match
-  for that mark, however many marks there are. The backlog never drops a name with such a match. The
-  proof starts from the parsed name and the mark's letters, and takes the program's word for which
-  characters beyond ASCII are separators. It doesn't cover splitting the feed into lines or carrying
-  the results from the cores to the backlog.
+- **Whole marks.** A line whose name contains a listed mark, before its ending or running into it,
+  gets a match for that mark, however many marks there are. The backlog never drops a name with such
+  a match. A name that has a mark's letters in a row before its ending, with at most hyphens,
+  underscores and dots between them, is whole in any script. No visible letter is a separator, and
+  nor is any character of a mark's letters. The proof starts from the parsed name, the place of its
+  ending and the mark's letters, and takes the program's word for which other characters beyond
+  ASCII are separators. It doesn't cover splitting the feed into lines, removing byte-order marks,
+  or carrying the results from the cores to the backlog.
 - **Owners.** Each mark has the owners in its rows of the CSV, and no others. Each name is settled
   with its own record from the service's answer. No case has a name whose record names one of that
   mark's owners, and no other name is refused a case. The proof starts from the decoded CSV and
@@ -96,7 +99,9 @@ Each item ends with where its proof stops. What lies beyond is only tested.
 ## What's only tested
 - Which inexact names count as close, their scores, and that the index finds them. These are
   compared with a plain search that shares no code with the program, among many similar marks.
-- That a name which is spelled like a mark has its letters, character by character through Unicode.
+- Where a name's ending starts, by examples and against the same plain search.
+- That a name which is spelled like a mark, or as it would have to be registered, has the mark's
+  letters, character by character through Unicode.
 - Which holders are the same, from the CSV and the reply to the output, by a hand-written table.
 - The time between requests, and pauses, with up to eight workers and generated refusals and delays.
   The spacing is of requests as they're sent, with a tenth to spare (at most 1 s) for the network.

@@ -573,3 +573,24 @@ test "co is only part of the ending between a label and two letters" with scenar
 
     """)
 }
+
+test "a mark's accented letter isn't taken for a separator" with scenarios {
+  rows: [Str] = ["Café,Café SA"]
+  names = "café.test my-café.test ca-fé.test"
+  expect_made_up_report(
+    rows,
+    names,
+    """
+      Case 1: Café, held by Parkside Domains (2 names, 0 known to be in use)
+        café.test: has the whole mark, not in use
+          at 5, remove the ending ".test"
+        my-café.test: has the whole mark, not in use
+          at 1, remove the added "my-"
+          at 8, remove the ending ".test"
+
+      3 screened, 3 close: 2 in cases, 1 held by the mark's owner, 0 dropped
+
+      """,
+    "--backlog 0",
+  )
+}

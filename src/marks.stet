@@ -1,24 +1,25 @@
 // The list of trademarks, and who owns each.
 import csv
 import unicode
-import ./spelling { letters_of }
+import ./spelling { has_no_separator, letters_of }
 
 // A mark's position in the list.
 pub type MarkId = Size
 
-pub data Mark {
-  id: MarkId,
-  title: Text,
+pub type Mark {
+  pub readonly id: MarkId,
+  pub readonly title: Text,
 
   // The mark as a domain name would spell it, such as "bluefinch" for "Blue Finch®".
-  letters: List<Char>,
+  pub readonly letters: List<Char>,
 
   // Whether the mark is itself a domain name, such as "Stays.com".
-  has_ending: Bool,
+  pub readonly has_ending: Bool,
 
   // The `holder_key` of each name that the owner registers domains under.
-  owners: List<Text>,
+  pub readonly owners: List<Text>,
 } where letters.size > 0
+  claim has_no_separator(@letters)
 
 pub data InvalidList { reason: Text }
 
@@ -27,7 +28,8 @@ type Title = Text where not letters_of(it).is_empty(), "needs a letter or a digi
 type Owner = Text where not unicode.trim(it).is_empty(), "can't be blank"
 
 // A row, in the form that's compared.
-data Listing { title: Text, letters: List<Char>, has_ending: Bool, owner: Text }
+type Listing { title: Text, letters: List<Char>, has_ending: Bool, owner: Text }
+  claim has_no_separator(@letters)
 
 spec fn is_about(listing: Listing, mark: Mark) -> Bool {
   listing.letters == mark.letters and listing.has_ending == mark.has_ending

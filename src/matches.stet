@@ -6,7 +6,7 @@ import ./domains { Domain }
 import ./edits { Edit, are_true_edits, edited, is_typo, of_steps }
 import ./marks { Mark }
 import ./shapes { is_double_letter, is_same_letter, split }
-import ./spelling { is_separator }
+import ./spelling { has_no_separator, is_separator }
 
 const weakest_score = 50
 pub const whole_score = 100
@@ -34,12 +34,24 @@ pub type Match {
 // ending is only searched if the mark has one too, or a mark such as Shop would be in every .shop
 // name.
 pub spec fn contains_whole(domain: Domain, mark: Mark) -> Bool {
+  claim if is_written_in(domain, mark) { result } by {
+    written_mark_occurs(domain.chars[..domain.ending_at], mark.letters)
+  }
+
   searched = if mark.has_ending { domain.chars[..] } else { domain.chars[..domain.ending_at] }
   occurs_in(mark.letters, letters_in(searched))
     or any end in domain.ending_at + 1..domain.chars.size + 1 {
       runs_into_ending(domain, end, mark.letters)
     }
 }
+
+// The mark's letters are in a row before the ending, with at most hyphens, underscores and dots
+// between them. This is whole in any script, whatever else the program takes for a separator.
+spec fn is_written_in(domain: Domain, mark: Mark) -> Bool {
+  occurs_in(mark.letters, without_punctuation(domain.chars[..domain.ending_at]))
+}
+
+spec fn without_punctuation(name: [Char]) -> [Char] { name.filter(c => c is not '-' | '_' | '.') }
 
 // The letters begin a word before the ending, and stop at `end` with a label, as in instagr.am.
 spec fn runs_into_ending(domain: Domain, end: Int, letters: [Char]) -> Bool {

@@ -6,8 +6,15 @@ import ./shapes { undecorated }
 
 // Returns the letters and digits in lower case.
 pub fn letters_of(title: Str) -> List<Char> {
+  claim has_no_separator(result)
+
   plain = title.char_list().map(unstyled).join("")
   unicode.nfc(unicode.lower(plain)).char_list().filter(is_spelled)
+}
+
+// A name's separators are skipped, so a mark that had one among its letters could never be whole.
+pub spec fn has_no_separator(letters: [Char]) -> Bool {
+  every c in letters { is_separator(c) returns _ and not is_separator(c) }
 }
 
 // A name has to spell Ａ, ﬁ and ² in ASCII, and any letter in its plain form, which for Thai's
@@ -21,6 +28,9 @@ fn unstyled(c: Char) -> Text {
 // A name may have these between a mark's letters. They're what a mark leaves out, except for a
 // symbol such as ⓐ, which is a lookalike.
 pub fn is_separator(c: Char) -> Bool {
+  // Otherwise a mark and a name could both lose a letter, and still agree.
+  claim if result { not unicode.is_letter(c) or unicode.is_default_ignorable(c) }
+
   if is_ascii(c) { return c is '-' | '_' | '.' }
   not is_spelled(c) and not is_spelled(undecorated(c))
 }

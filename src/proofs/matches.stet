@@ -37,11 +37,7 @@ proof fn run_into_ending_occurs(domain: Domain, end: Int, mark: [Char], searched
   prove every start in 0..domain.ending_at {
     if spells(letters_in(name[start..end]), mark) { occurs_in(mark, letters_in(name[..searched])) }
   } by {
-    prove name[..searched] == name[..start] + name[start..end] + name[end..searched]
-    at = letters_in(name[..start]).size
-    prove letters_in(name[..searched])
-      == letters_in(name[..start]) + letters_in(name[start..end]) + letters_in(name[end..searched])
-    prove spells(letters_in(name[..searched])[at..at + mark.size], mark)
+    part_occurs(name[..searched], start, end, mark)
   }
 }
 
@@ -56,4 +52,38 @@ pub proof fn whole_mark_occurs(domain: Domain, mark: Mark) {
   } by {
     run_into_ending_occurs(domain, end, mark.letters, domain.chars.size)
   }
+}
+
+proof fn written_mark_occurs(name: [Char], mark: [Char]) {
+  require has_no_separator(mark)
+  claim if occurs_in(mark, without_punctuation(name)) { occurs_in(mark, letters_in(name)) }
+
+  written = without_punctuation(name)
+  punctuation_has_no_letters(name)
+  prove every at in 0..written.size - mark.size + 1 {
+    if spells(written[at..at + mark.size], mark) { occurs_in(mark, letters_in(written)) }
+  } by {
+    run = written[at..at + mark.size]
+    prove every c in run { counts(c) }
+    filter_all(run, counts)
+    part_occurs(written, at, at + mark.size, mark)
+  }
+}
+
+proof fn punctuation_has_no_letters(name: [Char]) {
+  claim letters_in(without_punctuation(name)) == letters_in(name)
+
+  if name.size > 0 { punctuation_has_no_letters(name[..name.size - 1]) }
+}
+
+proof fn part_occurs(name: [Char], start: Int, end: Int, mark: [Char]) {
+  require 0 <= start <= end <= name.size and spells(letters_in(name[start..end]), mark)
+  claim occurs_in(mark, letters_in(name))
+
+  prove name == name[..start] + name[start..end] + name[end..]
+
+  at = letters_in(name[..start]).size
+  prove letters_in(name)
+    == letters_in(name[..start]) + letters_in(name[start..end]) + letters_in(name[end..])
+  prove spells(letters_in(name)[at..at + mark.size], mark)
 }
