@@ -22,6 +22,14 @@ test "rows for one mark pool their owners, and other columns are ignored" {
   expect marks[0].owners == ["finch ltd", "finch bv"]
 }
 
+test "rows with the same letters are one mark, which has an ending if either does" {
+  (first, second) = each(("Instagram", "Instagr.am"), ("Instagr.am", "Instagram"))
+  expect parse("mark,owner\n{first},A\n{second},B\n") is [mark]
+    and mark.title == first
+    and mark.owners == ["a", "b"]
+    and mark.has_ending
+}
+
 test "a list that can't be used is refused, with the reason" {
   expect refusal("mark,owner\n") == "it has no marks"
   expect refusal("mark,owner\nAcme,A\n---,B\n") == "mark: needs a letter or a digit, on line 3"
