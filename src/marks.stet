@@ -31,9 +31,7 @@ type Owner = Text where not unicode.trim(it).is_empty(), "can't be blank"
 type Listing { title: Text, letters: List<Char>, has_ending: Bool, owner: Text }
   claim has_no_separator(@letters)
 
-spec fn is_about(listing: Listing, mark: Mark) -> Bool {
-  listing.letters == mark.letters and listing.has_ending == mark.has_ending
-}
+spec fn is_about(listing: Listing, mark: Mark) -> Bool { listing.letters == mark.letters }
 
 // Every row's owner reaches that row's mark, and a mark has no other owners.
 spec fn has_listed_owners(marks: [Frozen<Mark>], listings: [Listing]) -> Bool {
@@ -76,6 +74,12 @@ fn listing_of(row: Row) -> Listing {
 fn pooled(listings: [Listing]) -> List<Frozen<Mark>> {
   claim has_listed_owners(result, listings)
   claim every position, mark in result { mark.id == position }
+
+  // A mark's ending isn't lost by pooling it with a row that has none.
+  claim every mark in result {
+    mark.has_ending
+      == any listing in listings { is_about(listing, mark.value) and listing.has_ending }
+  }
 
   groups = listings.group_by(listing => (listing.letters, listing.has_ending)).entry_list()
   marks = List.filled_by(groups.size, id => Frozen.of(mark_of(id, groups[id].value)))
