@@ -10,8 +10,6 @@
   though it may be the owner's.
 - **Is a short mark inside another word "the whole mark"?** Here it is, so `pacmen.test` is never
   dropped if Acme is a mark. Enough such names leave the backlog no room for inexact matches.
-- **Are two marks with the same letters one mark?** Here they are. Disney and Disney+ get the first
-  row's title and share their owners, so either owner's names stay out of the other's cases.
 - **Which other spellings are the whole mark?** Here `strasse` is only a lookalike of Straße, and
   `ışık` of IŞIK, so they can be dropped. `baer` isn't reported for Bär, nor `atandt` for AT&T.
 - **Can the feed have names that IDNA forbids?** Here they're screened as they are, so that they
@@ -32,6 +30,8 @@
 - A mark's other letters are spelled as a registered name has to spell them, so ｿﾆｰ is `ソニー`. Thai's
   ำ, Lao's ຳ, ໜ and ໝ, and Armenian's և are each two letters. A name that has the single character in
   their place is still reported, as inexact.
+- Marks with the same letters, such as Disney and Disney+, are one mark. It has the first row's title
+  and every row's owner, and has an ending if any row does.
 - A Punycode name is compared, and edited, as the text that it decodes to. A label that isn't valid
   Punycode is compared as it's written.
 - A name has the whole mark if it has those letters in a row, ignoring separators. Those are

@@ -13,7 +13,7 @@ pub type Mark {
   // The mark as a domain name would spell it, such as "bluefinch" for "Blue Finch®".
   pub readonly letters: List<Char>,
 
-  // Whether the mark is itself a domain name, such as "Stays.com".
+  // Whether any of its rows has it as a domain name, such as "Stays.com".
   pub readonly has_ending: Bool,
 
   // The `holder_key` of each name that the owner registers domains under.
@@ -81,7 +81,7 @@ fn pooled(listings: [Listing]) -> List<Frozen<Mark>> {
       == any listing in listings { is_about(listing, mark.value) and listing.has_ending }
   }
 
-  groups = listings.group_by(listing => (listing.letters, listing.has_ending)).entry_list()
+  groups = listings.group_by(listing => listing.letters).entry_list()
   marks = List.filled_by(groups.size, id => Frozen.of(mark_of(id, groups[id].value)))
   prove every id, mark in marks {
     groups[id].value == listings.filter(listing => is_about(listing, mark.value))
@@ -89,7 +89,7 @@ fn pooled(listings: [Listing]) -> List<Frozen<Mark>> {
     filter_same(
       listings,
       listing => is_about(listing, mark.value),
-      listing => (listing.letters, listing.has_ending) == groups[id].key,
+      listing => listing.letters == groups[id].key,
     )
   }
 
@@ -97,7 +97,8 @@ fn pooled(listings: [Listing]) -> List<Frozen<Mark>> {
 }
 
 fn mark_of(id: MarkId, group: [Listing]) -> Mark {
-  Listing { title, letters, has_ending, .. } = group[0]
+  Listing { title, letters, .. } = group[0]
+  has_ending = group.any(listing => listing.has_ending)
   Mark { id, title, letters, has_ending, owners: group.map(listing => listing.owner) }
 }
 
