@@ -594,3 +594,25 @@ test "a mark's accented letter isn't taken for a separator" with scenarios {
     "--backlog 0",
   )
 }
+
+test "a Thai mark's edits end at the spelling that's registered" with scenarios {
+  rows: [Str] = ["ท\u{e33}ดี,Thamdee Ltd"]
+  names = "ท\u{e4d}\u{e32}ดี.com xn--l3cf5fn1j.net"
+  expect_made_up_report(
+    rows,
+    names,
+    """
+      Case 1: ท\u{e33}ดี, holder not disclosed (1 name, 1 known to be in use)
+        ท\u{e4d}\u{e32}ดี.com: has the whole mark, in use
+          at 6, remove the ending ".com"
+
+      Case 2: ท\u{e33}ดี, held by Quickflip LLC (1 name, 0 known to be in use)
+        ท\u{e4d}\u{e32}ดี.net (xn--l3cf5fn1j.net): has the whole mark, not in use
+          at 6, remove the ending ".net"
+
+      2 screened, 2 close: 2 in cases, 0 held by the mark's owner, 0 dropped
+
+      """,
+    "--backlog 0",
+  )
+}
