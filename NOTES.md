@@ -1,25 +1,12 @@
 # Notes
 
 ## Open questions
-- **Are cases made before the lookups, or after?** SPEC.md says both. Here names gather by mark
-  while they wait, and share a lookup. A name only enters a case after that, by mark and holder,
-  since an owner's name may never be in one.
-- **What if a name resembles two marks, and the owner of one holds it?** It stays out of that
-  mark's cases, and enters the other's. Otherwise owning any mark would hide a name.
-- **What if a lookup fails?** Nothing is confirmed, so the name enters a case that says so, even
-  though it may be the owner's.
-- **Is a short mark inside another word "the whole mark"?** Here it is, so `pacmen.test` is never
-  dropped if Acme is a mark. Enough such names leave the backlog no room for inexact matches.
-- **Which other spellings are the whole mark?** Here `strasse` is only a lookalike of Straße, and
-  `ışık` of IŞIK, so they can be dropped. `baer` isn't reported for Bär, nor `atandt` for AT&T.
-- **Can the feed have names that IDNA forbids?** Here they're screened as they are, so that they
-  can't pass for a repeat of the real name. So `ａｃｍｅ.test` is only a lookalike, even of the mark
-  ＡＣＭＥ, and Punycode that decodes to capitals or unmerged accents may be inexact too.
+None.
 
 ## Rules that must always hold
 1. The edits that come with a name turn exactly that name into the mark.
 2. A name that's confirmed as the mark owner's is never in a case about that mark.
-3. A name that contains a whole mark is never dropped.
+3. A name that has a whole mark is never missed or dropped.
 4. A name is only dropped when the backlog is full, and never while a weaker one is waiting.
 5. No close match goes missing or is counted twice: it's in a case, the owner's, or dropped.
 6. The lookup service is never asked faster than its limit allows.
@@ -36,9 +23,14 @@
   Punycode is compared as it's written.
 - A name has the whole mark if it has those letters in a row, ignoring separators. Those are
   hyphens, dots, other punctuation, symbols and invisible characters.
+- A mark inside another word is whole, so `pacmen.test` is never dropped if Acme is a mark. Enough
+  such names leave the backlog no room for inexact matches.
+- A name that IDNA forbids is screened as it is, so that it can't pass for a repeat of the real name.
+  So `ａｃｍｅ.test` is only a lookalike, even of the mark ＡＣＭＥ, and Punycode that decodes to
+  capitals or unmerged accents may be inexact too.
 - Accents count, so `cafe` is only a lookalike of Café. But an accent that Unicode can't merge into
   its letter is a separator. Greek's σ and ς are the same letter, and Turkish İ is a capital i.
-- ß, æ and œ are lookalikes of ss, ae and oe.
+- ß, æ and œ are lookalikes of ss, ae and oe, and `ışık` is only a lookalike of IŞIK.
 - A name that has the whole mark both before its ending and running into it is explained by the
   first. README.md says what an ending is, and when a mark may run into it.
 - A mark of up to 3 letters allows no typo, one of up to 10 allows one, and a longer one allows two.
@@ -46,10 +38,13 @@
 - A whole mark scores 100, and other matches 50 to 99. A name waits with its best match's score.
   Of equally weak names, the newest is dropped.
 - A file is read at full speed, so a long one mostly leaves its strongest names to be looked up.
+- Names gather by mark while they wait, and only enter cases after their lookup.
 - A lookup takes the strongest name, then the others that are closest to the same mark, and then
   does the same with the rest until it's full.
 - A name that's repeated in a run is taken once, even if it was dropped.
 - A holder is the owner only if the two are spelled the same, apart from case and outer spaces.
+- A name that resembles two marks, and is held by the owner of one, enters the other's cases.
+- A name whose lookup failed enters a case that says so, even though it may be the owner's.
 - A mark's names with undisclosed holders share one case, and its unconfirmed names share another.
 - A lookup is tried up to five times, but not again after a 4xx other than 408 or 429. A 429, or a
   503 with Retry-After, pauses all lookups.

@@ -65,6 +65,10 @@ There's no list of public suffixes, so these rules have limits:
 - Only an exact mark that starts a word runs into the ending. `1nstagr.am`, `myinstagr.am` and
   `tes.com.au` aren't reported.
 
+`strasse` is only a lookalike of Straße, so it can be dropped. Other spellings of a mark may not be
+reported at all. To catch `baer` for Bär, `atandt` for AT&T or `stays.net` for Stays.com, list that
+spelling as a mark of its own.
+
 ## What's proved
 Each item ends with where its proof stops. What lies beyond is only tested.
 
