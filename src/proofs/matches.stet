@@ -81,9 +81,4 @@ proof fn part_occurs(name: [Char], start: Int, end: Int, mark: [Char]) {
   claim occurs_in(mark, letters_in(name))
 
   prove name == name[..start] + name[start..end] + name[end..]
-
-  at = letters_in(name[..start]).size
-  prove letters_in(name)
-    == letters_in(name[..start]) + letters_in(name[start..end]) + letters_in(name[end..])
-  prove spells(letters_in(name)[at..at + mark.size], mark)
 }
