@@ -1,15 +1,23 @@
 # Notes
 
 ## Open questions
-None.
+- May a lookup of only set-aside names start while the feed is still open? It does today, whenever
+  the backlog is empty, or a feed that never ends would never have them all looked up. But that
+  lookup uses a worker and a turn, and so do its retries. A name that arrives just after it waits
+  longer than it would have, and in a burst that can cost a full backlog a name. Rule 7 is taken to
+  be about room in the backlog and in each lookup, and not about that delay.
 
 ## Rules that must always hold
 1. The edits that come with a name turn exactly that name into the mark.
 2. A name that's confirmed as the mark owner's is never in a case about that mark.
-3. A name that has a whole mark is never missed or dropped.
-4. A name is only dropped when the backlog is full, and never while a weaker one is waiting.
+3. A name that has a whole mark, by coincidence or not, is never missed or dropped.
+4. A name is only dropped when the backlog is full, and never while a weaker one is in it.
 5. No close match goes missing or is counted twice: it's in a case, the owner's, or dropped.
 6. The lookup service is never asked faster than its limit allows.
+7. Once it's set aside, a name never causes another to be dropped, and is never looked up in place
+   of one in the backlog.
+8. A mark that separators set off from the rest of the name is never a coincidence, whatever the list
+   of words holds. Nor is an inexact match, or a mark that has an ending or runs into the name's.
 
 ## Other rules
 - A mark is compared as its letters and digits in lower case, so the edits for Blue Finch end at
@@ -24,7 +32,11 @@ None.
 - A name has the whole mark if it has those letters in a row, ignoring separators. Those are
   hyphens, dots, other punctuation, symbols and invisible characters.
 - A mark inside another word is whole, so `pacmen.test` is never dropped if Acme is a mark. Enough
-  such names leave the backlog no room for inexact matches.
+  such names leave the backlog no room for inexact matches, unless `--words` shows that they're
+  coincidences.
+- A listed word is reduced to its letters as a mark is, so `ice cream` is the word `icecream`, which
+  isn't in `ice-cream.test`. A `#` line may be indented.
+- A listed word of one letter is shown like any other single character, joined to those it touches.
 - A name that IDNA forbids is screened as it is, so that it can't pass for a repeat of the real name.
   So `ａｃｍｅ.test` is only a lookalike, even of the mark ＡＣＭＥ, and Punycode that decodes to
   capitals or unmerged accents may be inexact too.
@@ -35,17 +47,23 @@ None.
   first. README.md says what an ending is, and when a mark may run into it.
 - A mark of up to 3 letters allows no typo, one of up to 10 allows one, and a longer one allows two.
   A short mark also allows fewer lookalikes and added words.
-- A whole mark scores 100, and other matches 50 to 99. A name waits with its best match's score.
-  Of equally weak names, the newest is dropped.
+- A whole mark scores 100, and other matches 50 to 99. A name waits with the score of its best match
+  that isn't a coincidence. Of equally weak names, the newest is dropped.
+- A name is set aside if all its matches are coincidences, or if it has one and would be dropped. It
+  keeps all its matches, and doesn't go back to the backlog when there's room again.
 - A file is read at full speed, so a long one mostly leaves its strongest names to be looked up.
 - Names gather by mark while they wait, and only enter cases after their lookup.
 - A lookup takes the strongest name, then the others that are closest to the same mark, and then
-  does the same with the rest until it's full.
+  does the same with the rest until it's full. If that empties the backlog, set-aside names fill the
+  room that's left, in the order that they were set aside.
 - A name that's repeated in a run is taken once, even if it was dropped.
 - A holder is the owner only if the two are spelled the same, apart from case and outer spaces.
 - A name that resembles two marks, and is held by the owner of one, enters the other's cases.
 - A name whose lookup failed enters a case that says so, even though it may be the owner's.
 - A mark's names with undisclosed holders share one case, and its unconfirmed names share another.
+  Its coincidences all share a third, whoever holds them.
+- A name counts as "only as coincidences" if it's in no other case, even if it has another match that
+  was left out as the owner's.
 - A lookup is tried up to five times, but not again after a 4xx other than 408 or 429. A 429, or a
   503 with Retry-After, pauses all lookups.
 - The report counts the names that were dropped or are the owner's. Only `--json` lists them.
