@@ -1,0 +1,38 @@
+// The list of ordinary words, which tells a mark from letters that only happen to spell it.
+import ./spelling { letters_of }
+
+const byte_order_mark = "\u{feff}"
+
+pub type Vocabulary { words: Set<List<Char>>, pub readonly longest: Size }
+
+pub fn Vocabulary.empty() -> Vocabulary { Vocabulary { words: Set(), longest: 0 } }
+
+// Reads a list that has a word on each line.
+pub fn parse(text: Str) -> Vocabulary {
+  var vocabulary = Vocabulary.empty()
+  for line in text.lines() {
+    word = word_in(line) else continue
+    vocabulary.longest = max(vocabulary.longest, word.size)
+    vocabulary.words.put(word)
+  }
+
+  vocabulary
+}
+
+fn word_in(line: Str) -> List<Char>? {
+  content = line.replace(byte_order_mark, "")
+  if content.trim().starts_with("#") { return none }
+  letters = letters_of(content)
+  if letters.is_empty() { none } else { with_one_sigma(letters) }
+}
+
+pub fn Vocabulary.is_empty(self) -> Bool { @words.is_empty() }
+
+pub fn Vocabulary.has(self, letters: [Char]) -> Bool {
+  if letters.has('ς') { @words.has(with_one_sigma(letters)) } else { @words.has(letters) }
+}
+
+// A word that ends in ς is spelled with σ where a name runs it into the next.
+fn with_one_sigma(letters: [Char]) -> List<Char> {
+  letters.map(c => if c == 'ς' { 'σ' } else { c })
+}
