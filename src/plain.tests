@@ -1,5 +1,5 @@
-// A slow and obvious way to score a name, for the tests to compare with. It shares no code and no
-// numbers with the program, and only knows the lookalikes among the letters that the tests draw.
+// Slow and obvious ways to score and to read a name, for the tests to compare with. They share no
+// code and no numbers with the program, and only know the letters that the tests draw.
 
 const lookalikes: List<(Text, Text)> = [
   ("rn", "m"),
@@ -104,6 +104,45 @@ fn read(name: Str, mark: Str, cost: Int, limit: Int, has_begun: Bool, edit costs
       }
     }
   }
+}
+
+data Part { text: Text, is_mark: Bool, follows_gap: Bool }
+
+fn every_reading(stem: Str, mark: Str, words: [Text], follows_gap: Bool) -> List<List<Part>> {
+  if stem == "" { return [[]] }
+  if is_gap(first(stem)) { return every_reading(after(stem), mark, words, true) }
+
+  var readings = List<List<Part>>(), text = ""
+  for c in stem.chars {
+    text.push_char(c)
+    is_mark = without_gaps(text) == mark and not is_gap("{c}")
+    if is_mark or text.char_count() == 1 or words.has(text) {
+      for rest in every_reading(stem[text.size..], mark, words, false) {
+        readings.push([Part { text, is_mark, follows_gap }] + rest)
+      }
+    }
+  }
+
+  readings
+}
+
+// How a name before its ending is shown, if none of its shortest readings has the mark.
+pub fn reading_without(stem: Str, mark: Str, words: [Text]) -> Text? {
+  readings = every_reading(stem, mark, words, false)
+  shortest = readings.filter(parts => readings.map(other => other.size).min() == parts.size)
+  if shortest.any(parts => parts.any(each => each.is_mark)) { return none }
+
+  chosen = try shortest.max_by(parts => parts.map(each => each.text.char_count()))
+  var shown = ""
+  for index, each in chosen {
+    joins = index > 0
+      and not each.follows_gap
+      and each.text.char_count() == 1
+      and chosen[index - 1].text.char_count() == 1
+    shown.add(if index == 0 or joins { each.text } else { " + {each.text}" })
+  }
+
+  shown
 }
 
 fn first(text: Str) -> Str { text[..text.char_list()[0].utf8_size()] }

@@ -1,0 +1,78 @@
+// Divides a name into as few parts as it can, to see whether a mark is one of them. A part is a
+// listed word, a single character or the mark.
+import ./domains { text_of }
+import ./shapes { is_same_letter }
+import ./spelling { is_separator }
+import ./vocabulary { Vocabulary }
+
+// A name's parts as they're shown, such as "page" and "24".
+pub type Reading = List<Text>
+
+// The best reading of the name from some position on. Its first part, or the separator at that
+// position, stops at `end`.
+data Rest { parts: Int, has_mark: Bool, end: Int }
+
+// `stem` is a name before its ending. Returns a reading with the fewest parts, or none if any of
+// those has the mark as a part.
+pub fn without_mark(stem: [Char], mark: [Char], vocabulary: Vocabulary) -> Reading? {
+  require mark.size > 0
+
+  var rests = List.filled(stem.size + 1, Rest { parts: 0, has_mark: false, end: stem.size })
+  for at in reverse 0..stem.size { rests[at] = best_rest(stem, at, mark, vocabulary, rests) }
+  if rests[0].has_mark { none } else { shown(stem, rests) }
+}
+
+// `rests` has the best reading from each later position.
+fn best_rest(stem: [Char], at: Size, mark: [Char], vocabulary: Vocabulary, rests: [Rest]) -> Rest {
+  if is_separator(stem[at]) { return Rest { ..rests[at + 1], end: at + 1 } }
+
+  var best = part_before(rests, at + 1)
+  for end in at + 2..min(at + vocabulary.longest, stem.size) + 1 {
+    if is_separator(stem[end - 1]) { break }
+    if vocabulary.has(stem[at..end]) { best = better(best, part_before(rests, end)) }
+  }
+
+  end = end_of_mark(stem, at, mark) else return best
+  better(best, Rest { ..part_before(rests, end), has_mark: true })
+}
+
+fn part_before(rests: [Rest], end: Int) -> Rest {
+  Rest { parts: rests[end].parts + 1, has_mark: rests[end].has_mark, end }
+}
+
+// The mark wins a tie, since one reading that has it is enough.
+fn better(a: Rest, b: Rest) -> Rest {
+  if (a.parts, not a.has_mark, -a.end) <= (b.parts, not b.has_mark, -b.end) { a } else { b }
+}
+
+// Returns where the mark stops, if it starts here. Unlike a word, it may have separators inside.
+fn end_of_mark(stem: [Char], start: Size, mark: [Char]) -> Int? {
+  var spelled: Size = 0
+  for at in start..stem.size {
+    if is_separator(stem[at]) { continue }
+    if not is_same_letter(stem[at], mark[spelled]) { return none }
+    spelled += 1
+    if spelled == mark.size { return at + 1 }
+  }
+
+  none
+}
+
+// Single characters that touch are shown together.
+fn shown(stem: [Char], rests: [Rest]) -> Reading {
+  var parts = List<Text>(), at = 0, follows_single = false
+  while at < stem.size {
+    end = rests[at].end
+    is_single = end == at + 1 and not is_separator(stem[at])
+    if is_single and follows_single {
+      parts[parts.size - 1].push_char(stem[at])
+    } else if not is_separator(stem[at]) {
+      parts.push(text_of(stem[at..end]))
+    }
+
+    follows_single = is_single
+    at = end
+  }
+
+  parts
+}
