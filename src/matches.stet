@@ -1,12 +1,14 @@
-// Decides whether a name is close to a mark, and how close.
+// Decides whether a name is close to a mark, how close, and whether that's a coincidence.
 part proofs/matches
 
 import ./alignment { max_words_cost, reaches }
 import ./domains { Domain }
 import ./edits { Edit, are_true_edits, edited, is_typo, of_steps }
 import ./marks { Mark }
+import ./readings { Reading }
 import ./shapes { is_double_letter, is_same_letter, split }
 import ./spelling { has_no_separator, is_separator }
+import ./vocabulary { Vocabulary }
 
 const weakest_score = 50
 pub const whole_score = 100
@@ -18,6 +20,9 @@ pub type Match {
   pub readonly mark: Frozen<Mark>,
   pub readonly score: Score,
   pub readonly edits: List<Edit>,
+
+  // How the name reads, if it only has the mark by coincidence.
+  pub readonly reads_as: Reading?,
 }
   // The edits turn exactly this name into this mark.
   claim edited(@domain.chars, @edits) == @mark.letters
@@ -29,6 +34,17 @@ pub type Match {
 
   // The top score goes to every name that contains the whole mark, and to no other.
   claim (@score == whole_score) == contains_whole(@domain.value, @mark.value)
+
+  // Only a whole mark that has nothing to do with an ending can be a coincidence.
+  claim if @reads_as is not none {
+    @score == whole_score
+      and not @mark.has_ending
+      and every end in @domain.ending_at + 1..@domain.chars.size + 1 {
+        not runs_into_ending(@domain.value, end, @mark.letters)
+      }
+  }
+
+pub fn Match.is_coincidence(self) -> Bool { @reads_as is not none }
 
 // The mark's letters are all there in a row, perhaps with separators between them. The name's
 // ending is only searched if the mark has one too, or a mark such as Shop would be in every .shop
@@ -97,7 +113,11 @@ pub table max_cost(letter_count: Int) -> Size {
 }
 
 // Returns none unless the name is close to the mark.
-pub fn compare(domain: Frozen<Domain>, mark: Frozen<Mark>) -> Match? {
+pub fn compare(
+  domain: Frozen<Domain>,
+  mark: Frozen<Mark>,
+  vocabulary: Vocabulary = Vocabulary.empty(),
+) -> Match? {
   claim if contains_whole(domain.value, mark.value) { result is not none }
   claim if result is some(found) { found.domain == domain and found.mark == mark }
 
@@ -116,7 +136,20 @@ pub fn compare(domain: Frozen<Domain>, mark: Frozen<Mark>) -> Match? {
     return none
   }
 
-  Match { domain, mark, score, edits: of_steps(domain.chars, mark.letters, best.steps) }
+  reads_as = if score == whole_score {
+    coincidence(domain.value, mark.value, vocabulary)
+  } else {
+    none
+  }
+
+  Match { domain, mark, score, edits: of_steps(domain.chars, mark.letters, best.steps), reads_as }
+}
+
+// The name has the whole mark. Returns how it reads, if that's a coincidence.
+fn coincidence(domain: Domain, mark: Mark, vocabulary: Vocabulary) -> Reading? {
+  if vocabulary.is_empty() or mark.has_ending { return none }
+  if end_in_ending(domain, mark.letters) is not none { return none }
+  readings.without_mark(domain.chars[..domain.ending_at], mark.letters, vocabulary)
 }
 
 // Returns how much of the name to look for the mark in. A mark without an ending is only followed
@@ -130,15 +163,27 @@ fn searched_size(domain: Domain, mark: Mark) -> Size {
   }
 
   if mark.has_ending { return domain.chars.size }
-  for end in domain.ending_at + 1..domain.chars.size + 1 {
-    if ends_label_with(domain, end, mark.letters) {
-      is_whole_before = has_run(without_separators(domain.chars[..domain.ending_at]), mark.letters)
-      proof run_into_ending_occurs(domain, end, mark.letters, end)
-      return if is_whole_before { domain.ending_at } else { end }
+  end = end_in_ending(domain, mark.letters) else return domain.ending_at
+  is_whole_before = has_run(without_separators(domain.chars[..domain.ending_at]), mark.letters)
+  proof run_into_ending_occurs(domain, end, mark.letters, end)
+  if is_whole_before { domain.ending_at } else { end }
+}
+
+// Returns where the letters stop, if they run into the name's ending.
+fn end_in_ending(domain: Domain, letters: [Char]) -> Size? {
+  claim if result is some(end) {
+    runs_into_ending(domain, end, letters)
+  } else {
+    every end in domain.ending_at + 1..domain.chars.size + 1 {
+      not runs_into_ending(domain, end, letters)
     }
   }
 
-  domain.ending_at
+  for end in domain.ending_at + 1..domain.chars.size + 1 {
+    if ends_label_with(domain, end, letters) { return end }
+  }
+
+  none
 }
 
 fn ends_label_with(domain: Domain, end: Int, letters: [Char]) -> Bool {

@@ -44,6 +44,40 @@ test "a longer mark allows more typos" {
   expect score("sulvarpinebenk.test", "Silverpine Bank") is none
 }
 
+// `words` has spaces between them.
+fn reads_as(name: Str, title: Str, words: Str) -> Text? {
+  (domain, mark) = (samples.domain(name), samples.mark_list([title])[0])
+  found = compare(domain, mark, vocabulary.parse(words.replace(" ", "\n")))
+    else panic("the name is close to the mark")
+  expect compare(domain, mark) == Match { ..found, reads_as: none }
+  found.reads_as.map(parts => parts.join(" + "))
+}
+
+test "a coincidence is read before the ending, and keeps its score and its edits" {
+  expect reads_as("purchase.co.uk", "Chase", "purchase co uk") == "purchase"
+  expect reads_as("www.latescore.com", "Tesco", "late score") == "www + late + score"
+  expect reads_as("workshop.shop", "Shop", "workshop") == "workshop"
+  expect reads_as("xn--hgel-0ra.de", "GE", "Hügel") == "hügel"
+}
+
+test "an inexact match, a mark with an ending and one that runs into the name's aren't coincidences" {
+  expect reads_as("phase.com", "Chase", "phase") is none
+  expect reads_as(each("homestays.com", "homestayscom.net"), "Stays.com", "homestays homestayscom")
+    is none
+  expect reads_as(each("latescore-tes.co", "latescore.tes.co.uk"), "Tesco", "late score tes")
+    is none
+}
+
+test "a mark that separators set off isn't a coincidence, whatever words it's also in" (
+  word: Word,
+) {
+  mark = samples.spelled(word)
+  gap = each("-", "_", ".", "♥")
+  spread = word.map(letter => letter.text).join(gap)
+  name = each("{mark}", "{spread}", "{mark}{gap}x{mark}x", "x{mark}x{gap}{spread}{gap}x")
+  expect reads_as("{name}.test", mark, "{mark} x{mark}x {mark}x{mark}x x{mark}x{mark}x") is none
+}
+
 test "making the edits by hand, from the right, gives the mark" (word: Word, slips: Slips) {
   mark = samples.mark_list([samples.spelled(word)])[0]
   found = compare(samples.domain(samples.misspelled(word, slips)), mark) else return

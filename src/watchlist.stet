@@ -9,17 +9,22 @@ import ./matches { Match, compare, contains_whole, letters_in, max_cost, spells 
 import ./shapes { shape }
 import ./spelling { is_separator }
 import ./trie { Trie }
+import ./vocabulary { Vocabulary }
 
 pub type Watchlist {
   pub readonly marks: List<Frozen<Mark>>,
   without_typos: Trie,
   within_one_typo: Trie,
+  vocabulary: Vocabulary,
 }
   claim every id, mark in @marks {
     is_indexed(@without_typos, @within_one_typo, shapes_of(mark.letters), id)
   }
 
-pub fn Watchlist.new(take marks: List<Frozen<Mark>>) -> Watchlist {
+pub fn Watchlist.new(
+  take marks: List<Frozen<Mark>>,
+  take vocabulary: Vocabulary = Vocabulary.empty(),
+) -> Watchlist {
   claim result.marks == old marks
 
   var without_typos = Trie(), within_one_typo = Trie()
@@ -29,7 +34,7 @@ pub fn Watchlist.new(take marks: List<Frozen<Mark>>) -> Watchlist {
     add_word(edit without_typos, edit within_one_typo, word, id)
   }
 
-  Watchlist { marks, without_typos, within_one_typo }
+  Watchlist { marks, without_typos, within_one_typo, vocabulary }
 }
 
 fn add_word(edit without_typos: Trie, edit within_one_typo: Trie, word: [Char], id: MarkId) {
@@ -96,7 +101,7 @@ pub fn Watchlist.screen(self, domain: Frozen<Domain>) -> List<Match> {
       }
     }
 
-    if compare(domain, @marks[id]) is some(found) { matches.push(found) }
+    if compare(domain, @marks[id], @vocabulary) is some(found) { matches.push(found) }
   }
 
   matches
