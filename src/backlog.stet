@@ -1,4 +1,4 @@
-// The names that are waiting for a lookup.
+// The names that are waiting for a lookup, apart from those that the desk has set aside.
 import sorted { SortedMap, SortedSet }
 import ./marks { MarkId }
 import ./matches { contains_whole }
@@ -8,7 +8,7 @@ import ./suspects { Suspect }
 type Rank = (Int, Int)
 
 pub type Backlog {
-  limit: Size,
+  pub readonly limit: Size,
   waiting: SortedMap<Rank, Suspect>,
 
   // The same names, gathered by the mark that each is closest to.
@@ -19,6 +19,7 @@ pub type Backlog {
   claim every entry in @waiting.entries() {
     entry.key.0 == -entry.value.score and entry.key.1 < @arrivals
   }
+  claim every entry in @waiting.entries() { not entry.value.has_only_coincidences() }
   claim every method { @limit == old @limit }
 
 pub fn Backlog.new(limit: Size) -> Backlog {
@@ -35,22 +36,25 @@ spec fn Backlog.holds(self, suspect: Suspect) -> Bool {
   any entry in @waiting.entries() { identical(entry.value, suspect) }
 }
 
-// Adds a name. If the backlog was full, this drops and returns the weakest, which may be that one.
+// Adds a name. If the backlog was full, this sheds and returns the weakest, which may be that one.
 pub fn Backlog.add(edit self, take suspect: Suspect) -> Suspect? {
-  // A name that contains a whole mark is never dropped.
-  claim if result is some(dropped) {
-    every found in dropped.matches { not contains_whole(found.domain.value, found.mark.value) }
+  proved require not suspect.has_only_coincidences()
+
+  // A name that contains a whole mark is never shed, unless that's a coincidence.
+  claim if result is some(shed) {
+    every found in shed.matches {
+      found.is_coincidence() or not contains_whole(found.domain.value, found.mark.value)
+    }
   }
 
-  // Nothing is dropped while there's room, or while a weaker name waits.
-  claim if result is some(dropped) {
-    old @size() >= @limit
-      and every entry in @waiting.entries() { dropped.score <= entry.value.score }
+  // Nothing is shed while there's room, or while a weaker name waits.
+  claim if result is some(shed) {
+    old @size() >= @limit and every entry in @waiting.entries() { shed.score <= entry.value.score }
   }
 
-  // Only whole marks take the backlog past its limit.
+  // Only whole marks that aren't coincidences take the backlog past its limit.
   claim if result is none and @size() > @limit {
-    every entry in @waiting.entries() { entry.value.has_whole_mark() }
+    every entry in @waiting.entries() { entry.value.has_real_mark() }
   }
 
   // Every other name goes on waiting.
@@ -62,7 +66,7 @@ pub fn Backlog.add(edit self, take suspect: Suspect) -> Suspect? {
 
   // No name is repeated or made up.
   claim is_permutation(
-    @names() + (if result is some(dropped) { [dropped] } else { [] }),
+    @names() + (if result is some(shed) { [shed] } else { [] }),
     (old self).names() + [old suspect],
   )
 
@@ -73,7 +77,7 @@ pub fn Backlog.add(edit self, take suspect: Suspect) -> Suspect? {
   if @waiting.size <= @limit { return none }
 
   weakest = @waiting.last() else panic("a name has just been added")
-  if weakest.value.has_whole_mark() { none } else { @remove(weakest.key) }
+  if weakest.value.has_real_mark() { none } else { @remove(weakest.key) }
 }
 
 // Removes the names for one lookup. The strongest name brings the others that are closest to its

@@ -31,6 +31,17 @@ test "a batch gathers the strongest name's relatives before it moves on" {
   expect backlog.take_names(3).is_empty()
 }
 
+test "a name that also has a coincidence waits by the best of its other matches" {
+  var backlog = Backlog(3)
+  names = ["pacmen-northwond.test", "acm3.test", "pacmen-n0rthwind.test", "acme.test"]
+  expect backlog.add_names(names) == ["pacmen-northwond.test"]
+  expect backlog.add_names(["northwind.test"]) == ["pacmen-n0rthwind.test"]
+
+  var roomy = Backlog(9)
+  _ = roomy.add_names(["acme.test", "pacmen-northwind.test", "acne.test"])
+  expect roomy.take_names(2) == ["acme.test", "acne.test"]
+}
+
 type Stem = acme | acm3 | acne | northwind | n0rthwind | northwond
 type Few = Int where 0 <= it <= 4
 type Action = add(Stem) | look_up(Few)

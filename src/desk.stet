@@ -1,4 +1,5 @@
-// All that a run knows. A close name moves from the backlog to a lookup, and then to the casebook.
+// All that a run knows. A close name waits in the backlog or is set aside, moves from there to a
+// lookup, and then goes to the casebook.
 import tasks
 import ./backlog { Backlog }
 import ./cases { Case, Casebook, Exhibit }
@@ -30,6 +31,7 @@ pub data Tally {
 
 pub type DeskState {
   backlog: Backlog,
+  set_aside: Deque<Suspect>,
   casebook: Casebook,
   seen: Set<List<Char>>,
   counts: Tally,
@@ -37,10 +39,17 @@ pub type DeskState {
 }
   // Each close name is counted in exactly one place.
   claim @counts.close
-    == @backlog.size() + @counts.in_lookup + @counts.filed + @counts.owned + @counts.dropped
+    == @backlog.size()
+      + @set_aside.size
+      + @counts.in_lookup
+      + @counts.filed
+      + @counts.owned
+      + @counts.dropped
 
   // The claims on these methods account for every name that moves.
-  claim every pub method except [admit, take_batch] { identical(@backlog, old @backlog) }
+  claim every pub method except [admit, take_batch] {
+    identical(@backlog, old @backlog) and identical(@set_aside, old @set_aside)
+  }
   claim every pub method except [admit] { identical(@seen, old @seen) }
   claim every pub method except [settle] { identical(@casebook, old @casebook) }
 
@@ -60,12 +69,15 @@ const changed = tasks.Notify.new()
 pub fn DeskState.new(backlog_limit: Size) -> DeskState {
   DeskState {
     backlog: Backlog(backlog_limit),
+    set_aside: Deque(),
     casebook: Casebook(),
     seen: Set(),
     counts: Tally {},
     has_feed_ended: false,
   }
 }
+
+spec fn DeskState.waiting_names(self) -> [Suspect] { @backlog.names() + @set_aside.items() }
 
 // The names that haven't been seen before, and only the first of any that are repeated.
 spec fn new_names(suspects: [Suspect], seen: Set<List<Char>>) -> [Suspect] {
@@ -104,7 +116,7 @@ spec fn is_rightly_settled(outcome: Outcome) -> Bool {
     and (outcome is :owned(_, _)) == is_owners(finding, match_of(outcome).mark.value)
 }
 
-// Puts new names in the backlog, and returns the matches that were dropped to make room.
+// Has new names wait, and returns the matches that were dropped to make room.
 pub fn DeskState.admit(edit self, screened: Screened) -> List<Outcome> {
   claim every outcome in result {
     outcome is :dropped(found) and not contains_whole(found.domain.value, found.mark.value)
@@ -112,8 +124,8 @@ pub fn DeskState.admit(edit self, screened: Screened) -> List<Outcome> {
 
   // Each match of a new name, and each that was waiting, is now either waiting or in the result.
   claim every found: Match {
-    times_in(@backlog.names(), found) + result.map(match_of).count_of(found)
-      == times_in((old @backlog).names(), found)
+    times_in(@waiting_names(), found) + result.map(match_of).count_of(found)
+      == times_in((old self).waiting_names(), found)
         + times_in(new_names(screened.suspects, old @seen), found)
   }
 
@@ -135,8 +147,8 @@ pub fn DeskState.admit(edit self, screened: Screened) -> List<Outcome> {
     }
 
     invariant every found: Match {
-      times_in(@backlog.names(), found) + outcomes.map(match_of).count_of(found)
-        == times_in((old @backlog).names(), found)
+      times_in(@waiting_names(), found) + outcomes.map(match_of).count_of(found)
+        == times_in((old self).waiting_names(), found)
           + times_in(new_names(screened.suspects[..index], old @seen), found)
     }
 
@@ -149,15 +161,36 @@ pub fn DeskState.admit(edit self, screened: Screened) -> List<Outcome> {
 
 fn DeskState.enqueue(edit self, suspect: Suspect) -> List<Outcome> {
   claim every found: Match {
-    times_in(@backlog.names(), found) + result.map(match_of).count_of(found)
-      == times_in((old @backlog).names(), found) + suspect.matches.count_of(found)
+    times_in(@waiting_names(), found) + result.map(match_of).count_of(found)
+      == times_in((old self).waiting_names(), found) + suspect.matches.count_of(found)
   }
 
+  // A name with only coincidences costs no other its place.
+  claim if suspect.has_only_coincidences() {
+    result.is_empty()
+      and identical(@backlog, old @backlog)
+      and @set_aside.items() == old @set_aside.items() + [suspect]
+  }
+
+  // The names that were set aside keep their order, and take up none of the backlog's room.
+  claim (old @set_aside.items()).is_prefix_of(@set_aside.items())
+  claim if old @backlog.size() < @backlog.limit { result.is_empty() }
+
   @counts.close += 1
-  dropped = @backlog.add(suspect) else return []
+  shed = if suspect.has_only_coincidences() {
+    suspect
+  } else {
+    @backlog.add(suspect) else return []
+  }
+
+  if shed.has_coincidence() {
+    @set_aside.push_back(shed)
+    return []
+  }
+
   @counts.dropped += 1
-  outcomes = dropped.matches.map(found => Outcome.dropped(found))
-  prove identical(outcomes.map(match_of), dropped.matches)
+  outcomes = shed.matches.map(found => Outcome.dropped(found))
+  prove identical(outcomes.map(match_of), shed.matches)
 
   outcomes
 }
@@ -168,10 +201,19 @@ pub fn DeskState.end_feed(edit self) {
 }
 
 pub fn DeskState.take_batch(edit self, max_size: Size) -> Batch {
-  claim is_permutation(result.suspects + @backlog.names(), (old @backlog).names())
-  claim result.suspects.size == min(max_size, old @backlog.size())
+  claim is_permutation(result.suspects + @waiting_names(), (old self).waiting_names())
+  claim result.suspects.size == min(max_size, old @backlog.size() + old @set_aside.size)
 
-  suspects = @backlog.take_batch(max_size)
+  // Names that were set aside only get the room that the backlog can't fill, the earliest first.
+  spec from_backlog = min(max_size, (old @backlog).size())
+  claim @backlog.size() == old @backlog.size() - from_backlog
+  claim result.suspects[from_backlog..] + @set_aside.items() == old @set_aside.items()
+
+  var suspects = @backlog.take_batch(max_size)
+  while suspects.size < max_size and @set_aside.pop_front() is some(earliest) {
+    suspects.push(earliest)
+  }
+
   @counts.in_lookup += suspects.size
   Batch { suspects }
 }
@@ -232,8 +274,8 @@ fn file_matches(edit casebook: Casebook, matches: [Match], finding: Finding) -> 
   outcomes
 }
 
-pub fn DeskState.waiting(self) -> Size { @backlog.size() }
-pub fn DeskState.is_drained(self) -> Bool { @has_feed_ended and @backlog.size() == 0 }
+pub fn DeskState.waiting(self) -> Size { @backlog.size() + @set_aside.size }
+pub fn DeskState.is_drained(self) -> Bool { @has_feed_ended and @waiting() == 0 }
 pub fn DeskState.tally(self) -> Tally { @counts }
 
 pub fn DeskState.cases(self) -> List<Case> {

@@ -29,3 +29,75 @@ test "each match has an outcome, and each name is counted once" {
   expect desk.tally()
     == Tally { screened: 4, close: 4, filed: 2, owned: 1, dropped: 1, failed_lookups: 1 }
 }
+
+// Looks up one batch, and returns its names.
+fn DeskState.look_up(edit self, max_size: Size) -> List<Text> {
+  batch = @take_batch(max_size)
+  names = batch.suspects.map(suspect => suspect.domain.shown())
+  _ = @settle(take batch, names.map(_ => held_by("Mallory")))
+  names
+}
+
+test "names that are set aside take no room in the backlog, and fill what's left of a lookup" {
+  var desk = DeskState(2)
+  expect desk.admit(screened(["pacmen.c", "acne.a", "pacmen.a", "acm3.a", "pacmen.b"])).is_empty()
+  desk.end_feed()
+  expect desk.look_up(1) == ["acm3.a"]
+  expect desk.look_up(2) == ["acne.a", "pacmen.c"]
+  expect desk.waiting() == 2 and not desk.is_drained()
+  expect desk.look_up(9) == ["pacmen.a", "pacmen.b"] and desk.is_drained()
+}
+
+test "a name with a coincidence is set aside where it would be dropped, with all its matches" {
+  var desk = DeskState(1)
+  expect desk.admit(screened(["pacmen-northwond.a", "pacmen.a", "acm3.a"])).is_empty()
+  expect desk.look_up(2) == ["acm3.a", "pacmen.a"]
+
+  batch = desk.take_batch(9)
+  expect desk.settle(take batch, [held_by("Mallory")]) is [:filed(_), :filed(_)]
+}
+
+// A score of none is for a name that has only a coincidence.
+table Stem    | text: Str          | score: Int? | has_coincidence: Bool {
+  whole       | "northwind"        | 100         | false
+  lookalike   | "n0rthwind"        | 96          | false
+  typo        | "northwond"        | 69          | false
+  coincidence | "pacmen"           | none        | true
+  with_whole  | "pacmen-northwind" | 100         | true
+  with_close  | "pacmen-n0rthwind" | 92          | true
+  with_typo   | "pacmen-northwond" | 66          | true
+}
+
+type Few = Int where 0 <= it <= 4
+type Action = add(Stem) | look_up(Few)
+
+test "names wait as they would in two plain lists" (limit: Few, actions: List<Action>) {
+  var desk = DeskState(limit), ranked = List<(Text, Stem)>(), aside = List<Text>()
+  for number, action in actions {
+    match action {
+      :add(stem) => {
+        name = "{stem.text}.t{number}"
+        var dropped = List<Text>()
+        if stem.score is none { aside.push(name) } else { ranked.push((name, stem)) }
+        ranked.sort_by(((_, each)) => -(each.score else 0))
+        if ranked.size > limit and ranked.last()?.1.score != 100 and ranked.pop() is some(weakest) {
+          if weakest.1.has_coincidence { aside.push(weakest.0) } else { dropped.push(weakest.0) }
+        }
+
+        outcomes = desk.admit(screened([name]))
+        expect outcomes.size == dropped.size
+        for outcome in outcomes {
+          expect outcome is :dropped(found) and found.domain.shown() == dropped[0]
+        }
+      }
+      :look_up(size) => {
+        expected = copy (ranked.map(each => each.0) + aside).first_items(size)
+        expect desk.look_up(size) == expected
+        ranked.retain(each => not expected.has(each.0))
+        aside.retain(name => not expected.has(name))
+      }
+    }
+
+    expect desk.waiting() == ranked.size + aside.size
+  }
+}

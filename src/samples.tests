@@ -3,6 +3,7 @@ import ./domains { Domain }
 import ./findings { Finding, Registration }
 import ./marks { Mark }
 import ./suspects { Suspect }
+import ./vocabulary
 import ./watchlist { Watchlist }
 
 pub fn domain(name: Str) -> Frozen<Domain> { Frozen.of(domains.parse(name)) }
@@ -12,11 +13,11 @@ pub fn mark_list(titles: [Str]) -> List<Frozen<Mark>> {
   marks.parse("mark,owner\n" + titles.map(title => "{title},{title} Ltd\n").join(""))
 }
 
-// The name has to be close to Acme or Northwind.
+// The name has to be close to Acme or Northwind. It has Acme by coincidence in "pacmen".
 pub fn suspect(name: Str) -> Suspect {
   parsed = domain(name)
-  Suspect.of(parsed, Watchlist(mark_list(["Acme", "Northwind"])).screen(parsed))
-    else panic("the name is close to a mark")
+  watchlist = Watchlist(mark_list(["Acme", "Northwind"]), vocabulary.parse("pacmen"))
+  Suspect.of(parsed, watchlist.screen(parsed)) else panic("the name is close to a mark")
 }
 
 pub fn held_by(holder: Text?, in_use: Bool = false) -> Finding {

@@ -7,12 +7,15 @@ pub type Suspect {
   pub readonly domain: Frozen<Domain>,
   pub readonly matches: List<Match>,
 
-  // These are of its best match.
+  // These are of its best match. A coincidence is only that if it has no other kind.
   pub readonly score: Score,
   pub readonly closest_mark: MarkId,
 }
-  claim every found in @matches { found.domain == @domain and found.score <= @score }
-  claim any found in @matches { found.score == @score }
+  claim every found in @matches {
+    found.domain == @domain and (found.is_coincidence() or found.score <= @score)
+  }
+  claim @matches.all(found => found.is_coincidence())
+    or any found in @matches { not found.is_coincidence() and found.score == @score }
 
 // Returns none if there are no matches.
 pub fn Suspect.of(domain: Frozen<Domain>, take matches: List<Match>) -> Suspect? {
@@ -20,13 +23,19 @@ pub fn Suspect.of(domain: Frozen<Domain>, take matches: List<Match>) -> Suspect?
   claim (result is none) == (old matches).is_empty()
   claim if result is some(suspect) { suspect.matches == old matches }
 
-  best = try matches.max_by(found => found.score)
+  best = try matches.max_by(found => (not found.is_coincidence(), found.score))
   (score, closest_mark) = (best.score, best.mark.id)
   Suspect { domain, matches, score, closest_mark }
 }
 
-pub fn Suspect.has_whole_mark(self) -> Bool {
-  claim result == any found in @matches { contains_whole(found.domain.value, found.mark.value) }
+pub fn Suspect.has_coincidence(self) -> Bool { @matches.any(found => found.is_coincidence()) }
+pub fn Suspect.has_only_coincidences(self) -> Bool { @matches.all(found => found.is_coincidence()) }
 
-  @score == whole_score
+// It has a whole mark, and not by coincidence.
+pub fn Suspect.has_real_mark(self) -> Bool {
+  claim result == any found in @matches {
+    contains_whole(found.domain.value, found.mark.value) and not found.is_coincidence()
+  }
+
+  @score == whole_score and not @has_only_coincidences()
 }
