@@ -1,4 +1,5 @@
-// The cases for examiners to read. Each has one holder's names that resemble one mark.
+// The cases for examiners to read. Each has one holder's names that resemble one mark, or else all
+// the names that have one mark by coincidence.
 import ./findings { Finding, Registration, is_owners }
 import ./marks { MarkId, holder_key }
 import ./matches { Match }
@@ -13,8 +14,9 @@ pub type Exhibit {
 
 pub type Case = List<Exhibit> where it.size > 0
 
-// Whom a case is against. Names with no known holder are gathered by their mark alone.
-type Party = holder(key: Text) | undisclosed | unconfirmed
+// Whom a case is against. Coincidences, and names with no known holder, are gathered by their mark
+// alone.
+type Party = holder(key: Text) | undisclosed | unconfirmed | coincidences
 
 pub type Casebook { numbers: Map<(MarkId, Party), Int>, pub readonly exhibits: List<Exhibit> }
   // Each mark and party has a case number of its own, which all of its exhibits carry.
@@ -34,13 +36,14 @@ pub fn Casebook.file(edit self, found: Match, finding: Finding) -> Exhibit? {
 
   if finding.confirms_owner_of(found.mark.value) { return none }
   next_number = @numbers.size + 1
-  case_number = @numbers.get_or_insert((found.mark.id, party_of(finding)), next_number)
+  case_number = @numbers.get_or_insert((found.mark.id, party_of(found, finding)), next_number)
   exhibit = Exhibit { case_number, found, finding }
   @exhibits.push(exhibit)
   exhibit
 }
 
-fn party_of(finding: Finding) -> Party {
+fn party_of(found: Match, finding: Finding) -> Party {
+  if found.is_coincidence() { return :coincidences }
   match finding {
     :confirmed(Registration { holder: some(holder), .. }) => :holder(holder_key(holder))
     :confirmed(_) => :undisclosed
@@ -49,7 +52,7 @@ fn party_of(finding: Finding) -> Party {
 }
 
 spec fn subject_of(exhibit: Exhibit) -> (MarkId, Party) {
-  (exhibit.found.mark.id, party_of(exhibit.finding))
+  (exhibit.found.mark.id, party_of(exhibit.found, exhibit.finding))
 }
 
 // Returns the cases, and the names in each, in the order that an examiner should read them.
@@ -59,12 +62,12 @@ pub fn Casebook.by_urgency(self) -> List<Case> {
     result.sum(case => case.count_of(exhibit)) == @exhibits.count_of(exhibit)
   }
 
-  // The report heads a case with its first exhibit's mark and holder, which are those of the rest.
+  // The report heads a case with its first exhibit's mark and party, which are those of the rest.
   claim every case in result {
     every exhibit in case { subject_of(exhibit) == subject_of(case[0]) }
   }
 
-  // One holder's names for a mark are never split between cases.
+  // One party's names for a mark are never split between cases.
   claim every case in result {
     every exhibit in @exhibits {
       subject_of(exhibit) != subject_of(case[0]) or case.has(exhibit)
@@ -77,7 +80,7 @@ pub fn Casebook.by_urgency(self) -> List<Case> {
     every exhibit in case { subject_of(exhibit) == subject_of(case[0]) }
   }
 
-  cases.sort_by_int(case => -count_in_use(case))
+  cases.sort_by(case => (case[0].found.is_coincidence(), -count_in_use(case)))
   cases
 }
 

@@ -42,3 +42,20 @@ test "names in use come first, and then the closest" {
   names = book.by_urgency().map(case => case.map(exhibit => exhibit.found.domain.shown()).join(" "))
   expect names == ["acne.test my-acme.test", "acme.test", "acm3.test"]
 }
+
+test "a mark's coincidences share a case of their own whoever holds them, unless the owner does" {
+  var book = Casebook()
+  expect book.file_name("pacmen.a", held_by("Mallory")) == [1]
+  expect book.file_name("acme.a", held_by("Mallory")) == [2]
+  expect book.file_name("pacmen.b", each(held_by("Eve"), held_by(none), :unconfirmed(:stopped)))
+    == [1]
+  expect book.file_name("pacmen-northwind.c", held_by("Mallory")) == [1, 3]
+  expect book.file_name("pacmen.d", held_by("Acme Ltd")).is_empty()
+}
+
+test "a case of coincidences comes last, even with the most names in use" {
+  var book = Casebook()
+  _ = book.file_name("pacmen.test", held_by("Mallory", in_use: true))
+  _ = book.file_name("acne.test", held_by("Eve"))
+  expect book.by_urgency().map(case => case[0].case_number) == [2, 1]
+}

@@ -9,7 +9,8 @@ import ./matches { whole_score }
 
 pub fn describe_case(case: Case) -> Text {
   first = case[0]
-  heading = "Case {first.case_number}: {first.found.mark.title}, {describe_holder(first.finding)}"
+  party = if first.found.is_coincidence() { "coincidences" } else { describe_holder(first.finding) }
+  heading = "Case {first.case_number}: {first.found.mark.title}, {party}"
   counts = "{case.size.with_noun("name", "names")}, {count_in_use(case)} known to be in use"
 
   // A holder chooses its own name, which could otherwise forge lines of the report.
@@ -30,7 +31,14 @@ fn describe_exhibit(exhibit: Exhibit) -> Text {
     "{shown} ({found.domain.registered})"
   }
 
-  strength = if found.score == whole_score { "has the whole mark" } else { "scores {found.score}" }
+  strength = if found.reads_as is some(parts) {
+    "reads as {parts.join(" + ")}, {printf.replace_control_chars(describe_holder(exhibit.finding))}"
+  } else if found.score == whole_score {
+    "has the whole mark"
+  } else {
+    "scores {found.score}"
+  }
+
   status = match exhibit.finding {
     :confirmed(registration) => if registration.in_use { "in use" } else { "not in use" }
     :unconfirmed(gap) => gap.message

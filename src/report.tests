@@ -45,3 +45,20 @@ test "a holder's name can't add a line or an escape" {
   lines = only_case(["acme.io"], held_by("M\nCase 2\u{1b}[2J"))
   expect lines[0].starts_with("Case 1: Acme, held by M\u{fffd}Case 2\u{fffd}[2J (")
 }
+
+test "a coincidence's own line says how it reads and who holds it" {
+  (finding, said) = each(
+    (held_by("Mallory"), "held by Mallory, not in use"),
+    (held_by("M\nCase 2\u{1b}[2J"), "held by M\u{fffd}Case 2\u{fffd}[2J, not in use"),
+    (held_by(none), "holder not disclosed, not in use"),
+    (Finding.unconfirmed(:lookup_failed), "holder not confirmed, its lookup failed"),
+  )
+
+  expect only_case(["pacmen24.io"], finding) == [
+    "Case 1: Acme, coincidences (1 name, 0 known to be in use)",
+    "  pacmen24.io: reads as pacmen + 24, {said}",
+    `    at 1, remove the added "p"`,
+    `    at 6, remove the added "n24"`,
+    `    at 9, remove the ending ".io"`,
+  ]
+}
