@@ -24,6 +24,7 @@ pub data Tally {
   close: Int = 0,
   in_lookup: Int = 0,
   filed: Int = 0,
+  only_coincidences: Int = 0,  // Of those filed, the ones that are in no other kind of case.
   owned: Int = 0,
   dropped: Int = 0,
   failed_lookups: Int = 0,
@@ -248,6 +249,7 @@ pub fn DeskState.settle(edit self, take batch: Batch, findings: [Finding]) -> Li
     @counts.in_lookup -= 1
     if settled.any(outcome => outcome is :filed(_)) {
       @counts.filed += 1
+      if not settled.any(is_in_ordinary_case) { @counts.only_coincidences += 1 }
     } else {
       @counts.owned += 1
     }
@@ -257,6 +259,10 @@ pub fn DeskState.settle(edit self, take batch: Batch, findings: [Finding]) -> Li
   }
 
   outcomes
+}
+
+fn is_in_ordinary_case(outcome: Outcome) -> Bool {
+  outcome is :filed(exhibit) and not exhibit.found.is_coincidence()
 }
 
 fn file_matches(edit casebook: Casebook, matches: [Match], finding: Finding) -> List<Outcome> {

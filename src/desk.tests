@@ -101,3 +101,19 @@ test "names wait as they would in two plain lists" (limit: Few, actions: List<Ac
     expect desk.waiting() == ranked.size + aside.size
   }
 }
+
+test "a name is counted as only a coincidence if that's all that it's filed for" {
+  (name, holder, filed, only_coincidences) = each(
+    ("pacmen.a", "Mallory", 1, 1),
+    ("pacmen.a", "Acme Ltd", 0, 0),
+    ("pacmen-northwind.a", "Mallory", 1, 0),
+    ("pacmen-northwind.a", "Acme Ltd", 1, 0),
+    ("pacmen-northwind.a", "Northwind Ltd", 1, 1),
+  )
+
+  var desk = DeskState(9)
+  _ = desk.admit(screened([name]))
+  batch = desk.take_batch(9)
+  _ = desk.settle(take batch, [held_by(holder)])
+  expect desk.tally() == Tally { screened: 1, close: 1, filed, only_coincidences, owned: 1 - filed }
+}

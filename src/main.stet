@@ -14,6 +14,7 @@ import ./marks { Mark }
 import ./pipeline { BatchSize, Workers }
 import ./registry { Registry, RemoteRegistry }
 import ./report
+import ./vocabulary { Vocabulary }
 import ./watchlist { Watchlist }
 
 // Only the workers ask the service, and they wait for their turns.
@@ -32,6 +33,7 @@ type Command =
 data Screen {
   marks: cli.File,        // CSV with the columns mark and owner
   feed: cli.FileOrDash?,  // a name on each line, or else standard input
+  words: cli.File?,       // set aside coincidences, going by this list of ordinary words
   backlog: Size = 2000,   // drop the weakest matches when more than this many wait
   rate: PerMinute = 120,  // the most lookups in a minute
   batch: BatchSize = 20,  // the most names in one lookup
@@ -66,6 +68,11 @@ fn read_marks(path: Path) -> List<Frozen<Mark>> {
   marks.parse(text) catch e { fail bad_input("can't use the list of marks: {e.reason}") }
 }
 
+fn read_words(file: cli.File?) -> Vocabulary {
+  path = file?.path() else return Vocabulary.empty()
+  vocabulary.parse(io.read_text(path) catch e { fail bad_input("{e}") })
+}
+
 fn configured_registry() -> RemoteRegistry {
   url = settings.url("LOOKUP_URL") catch e { fail bad_input("{e}") }
   address = url else fail bad_input("set LOOKUP_URL to the lookup service's address")
@@ -83,13 +90,13 @@ fn write_events(outcomes: [Outcome]) {
   if not outcomes.is_empty() { write(outcomes.map(events.outcome_line).join("")) }
 }
 
-fn write_report() {
+fn write_report(has_words: Bool) {
   for case in Desk.cases() { write(report.describe_case(case)) }
-  write("{report.summary(Desk.tally())}\n")
+  write("{report.summary(Desk.tally(), has_words)}\n")
 }
 
 fn screen(options: Screen) -> Exit {
-  watchlist = Frozen.of(Watchlist(read_marks(options.marks.path())))
+  watchlist = Frozen.of(Watchlist(read_marks(options.marks.path()), read_words(options.words)))
   if options.made_up {
     with Registry = MadeUpRegistry(watchlist) { screen_feed(options, watchlist.value) }
   } else {
@@ -105,7 +112,8 @@ fn screen_feed(options: Screen, watchlist: Watchlist) -> Exit {
     })
 
     tally = Desk.tally()
-    if options.json { write(events.summary_line(tally)) } else { write_report() }
+    has_words = options.words is not none
+    if options.json { write(events.summary_line(tally)) } else { write_report(has_words) }
     if feed_error is some(e) { fail bad_input("the feed broke off: {e}") }
     if tally.malformed > 0 or tally.failed_lookups > 0 { :incomplete } else { :complete }
   }

@@ -616,3 +616,280 @@ test "a Thai mark's edits end at the spelling that's registered" with scenarios 
     "--backlog 0",
   )
 }
+
+// As `expect_made_up_report`, with `words` for the list of words.
+fn expect_report_with_words(rows: [Str], words: Str, names: Str, options: Str, printed: Str) {
+  run_as_written()
+  with_tool(() => {
+    scenarios.write_file("marks", "mark,owner\n{rows.join("\n")}\n")
+    scenarios.write_file("words", words)
+    scenarios.write_file("feed", names.replace(" ", "\n") + "\n")
+    expect run_command("screen marks feed --made-up --words words {options}")
+      == CommandResult { stdout: printed }
+  })
+}
+
+test "coincidences are told from real marks, and printed last" with scenarios {
+  rows: [Str] = ["GE,General Electric", "Apple,Apple Inc"]
+  words = "page\ncount\nbig\nelephant\npine\npineapple\napple\napples\ntore\nstore\nshop\n"
+  names = "pagecount.com big-elephant.org pineapple.com pineapple.org "
+    + "geshop.com ge-page.com applestore.com"
+  expect_report_with_words(
+    rows,
+    words,
+    names,
+    "",
+    """
+      Case 1: GE, held by J. Mallory (1 name, 1 known to be in use)
+        geshop.com: has the whole mark, in use
+          at 3, remove the added "shop"
+          at 7, remove the ending ".com"
+
+      Case 2: GE, held by Quickflip LLC (1 name, 0 known to be in use)
+        ge-page.com: has the whole mark, not in use
+          at 3, remove the added "-page"
+          at 8, remove the ending ".com"
+
+      Case 3: Apple, held by Quickflip LLC (1 name, 0 known to be in use)
+        applestore.com: has the whole mark, not in use
+          at 6, remove the added "store"
+          at 11, remove the ending ".com"
+
+      Case 4: GE, coincidences (2 names, 1 known to be in use)
+        pagecount.com: reads as page + count, held by Quickflip LLC, in use
+          at 1, remove the added "pa"
+          at 5, remove the added "count"
+          at 10, remove the ending ".com"
+        big-elephant.org: reads as big + elephant, holder not disclosed, not in use
+          at 1, remove the added "bi"
+          at 4, remove the separator "-"
+          at 6, remove the added "lephant"
+          at 13, remove the ending ".org"
+
+      Case 5: Apple, coincidences (1 name, 0 known to be in use)
+        pineapple.org: reads as pineapple, held by Parkside Domains, not in use
+          at 1, remove the added "pine"
+          at 10, remove the ending ".org"
+
+      7 screened, 7 close: 6 in cases (3 only as coincidences), 1 held by the mark's owner, 0 dropped
+
+      """,
+  )
+}
+
+test "coincidences leave the backlog's room to an imitation" with scenarios {
+  rows: [Str] = ["GE,General Electric", "PayPal,PayPal Inc"]
+  words = "page\ncount\nlarge\nimages\n"
+  names = "pagecount.com large.net images.org paypl.net paypa1.net"
+  expect_report_with_words(
+    rows,
+    words,
+    names,
+    "--backlog 1",
+    """
+      Case 1: PayPal, held by Quickflip LLC (1 name, 0 known to be in use)
+        paypa1.net: scores 95, not in use
+          at 6, replace the lookalike "1" with "l"
+          at 7, remove the ending ".net"
+
+      Case 2: GE, coincidences (3 names, 2 known to be in use)
+        pagecount.com: reads as page + count, held by Quickflip LLC, in use
+          at 1, remove the added "pa"
+          at 5, remove the added "count"
+          at 10, remove the ending ".com"
+        images.org: reads as images, held by Parkside Domains, in use
+          at 1, remove the added "ima"
+          at 6, remove the added "s"
+          at 7, remove the ending ".org"
+        large.net: reads as large, held by Parkside Domains, not in use
+          at 1, remove the added "lar"
+          at 6, remove the ending ".net"
+
+      5 screened, 5 close: 4 in cases (3 only as coincidences), 0 held by the mark's owner, 1 dropped
+
+      """,
+  )
+}
+
+test "an imitation with a coincidence is set aside, and not dropped" with scenarios {
+  rows: [Str] = ["GE,General Electric", "PayPal,PayPal Inc"]
+  words = "page\n"
+  names = "paypa1-page.com paypa1.net"
+  expect_report_with_words(
+    rows,
+    words,
+    names,
+    "--backlog 0",
+    """
+      Case 2: PayPal, held by J. Mallory (1 name, 1 known to be in use)
+        paypa1-page.com: scores 91, in use
+          at 6, replace the lookalike "1" with "l"
+          at 7, remove the added "-page"
+          at 12, remove the ending ".com"
+
+      Case 1: GE, coincidences (1 name, 1 known to be in use)
+        paypa1-page.com: reads as paypa1 + page, held by J. Mallory, in use
+          at 1, remove the added "paypa1-pa"
+          at 12, remove the ending ".com"
+
+      2 screened, 2 close: 1 in cases (0 only as coincidences), 0 held by the mark's owner, 1 dropped
+
+      """,
+  )
+}
+
+test "endings and inexact matches are never coincidences" with scenarios {
+  rows: [Str] = ["Tesco,Tesco Stores Ltd", "Stays.com,Stays BV", "Chase,Chase Bank"]
+  words = "late\nscore\nhomestays\npurchase\nphase\n"
+  names = "latescore.com latescore-tes.co homestays.com purchase.co.uk phase.com"
+  expect_report_with_words(
+    rows,
+    words,
+    names,
+    "",
+    """
+      Case 1: Tesco, holder not disclosed (1 name, 0 known to be in use)
+        latescore-tes.co: has the whole mark, not in use
+          at 1, remove the added "la"
+          at 8, remove the added "re-tes"
+          at 14, remove the ending ".co"
+
+      Case 2: Stays.com, holder not disclosed (1 name, 0 known to be in use)
+        homestays.com: has the whole mark, not in use
+          at 1, remove the added "home"
+          at 10, remove the separator "."
+
+      Case 3: Chase, holder not disclosed (1 name, 0 known to be in use)
+        phase.com: scores 56, not in use
+          at 1, replace "p" with "c"
+          at 6, remove the ending ".com"
+
+      Case 5: Chase, coincidences (1 name, 1 known to be in use)
+        purchase.co.uk: reads as purchase, held by Parkside Domains, in use
+          at 1, remove the added "pur"
+          at 9, remove the ending ".co.uk"
+
+      Case 4: Tesco, coincidences (1 name, 0 known to be in use)
+        latescore.com: reads as late + score, held by J. Mallory, not in use
+          at 1, remove the added "la"
+          at 8, remove the added "re"
+          at 10, remove the ending ".com"
+
+      5 screened, 5 close: 5 in cases (2 only as coincidences), 0 held by the mark's owner, 0 dropped
+
+      """,
+  )
+}
+
+test "a list's words are reduced to their letters, and the longest part is shown first"
+    with scenarios {
+  rows: [Str] = ["GE,General Electric"]
+  words = "\u{feff}# Ordinary words\nHügel\n\n  PAGE\npages\n--\ntop\nstop\n"
+  names = "xn--hgel-0ra.de zz-page24.com pagestop.com page.com page.net page.org page.info"
+  expect_report_with_words(
+    rows,
+    words,
+    names,
+    "",
+    """
+      Case 1: GE, coincidences (6 names, 3 known to be in use)
+        hügel.de (xn--hgel-0ra.de): reads as hügel, held by Quickflip LLC, in use
+          at 1, remove the added "hü"
+          at 5, remove the added "l"
+          at 6, remove the ending ".de"
+        page.com: reads as page, held by J. Mallory, in use
+          at 1, remove the added "pa"
+          at 5, remove the ending ".com"
+        page.net: reads as page, holder not disclosed, in use
+          at 1, remove the added "pa"
+          at 5, remove the ending ".net"
+        pagestop.com: reads as pages + top, holder not disclosed, not in use
+          at 1, remove the added "pa"
+          at 5, remove the added "stop"
+          at 9, remove the ending ".com"
+        page.org: reads as page, held by Quickflip LLC, not in use
+          at 1, remove the added "pa"
+          at 5, remove the ending ".org"
+        page.info: reads as page, held by Quickflip LLC, not in use
+          at 1, remove the added "pa"
+          at 5, remove the ending ".info"
+
+      7 screened, 7 close: 6 in cases (6 only as coincidences), 1 held by the mark's owner, 0 dropped
+
+      """,
+  )
+}
+
+test "a list with no words finds no coincidences" with scenarios {
+  rows: [Str] = ["GE,General Electric"]
+  words = "# none yet\n"
+  names = "pagecount.com"
+  expect_report_with_words(
+    rows,
+    words,
+    names,
+    "",
+    """
+      Case 1: GE, held by Quickflip LLC (1 name, 1 known to be in use)
+        pagecount.com: has the whole mark, in use
+          at 1, remove the added "pa"
+          at 5, remove the added "count"
+          at 10, remove the ending ".com"
+
+      1 screened, 1 close: 1 in cases (0 only as coincidences), 0 held by the mark's owner, 0 dropped
+
+      """,
+  )
+}
+
+test "a list of words that can't be used exits with 2, before any lookup" with scenarios {
+  run_as_written()
+  with_tool(() => {
+    scenarios.write_file("latin1.txt", concat(["page\nh", [0xfc], "gel\n"]))
+    file = each("missing.txt", "latin1.txt", ".")
+    ran = run_command("screen marks feed --words {file}")
+    expect ran.exit_code == 2
+      and ran.stdout == ""
+      and ran.stderr.starts_with("lookalike: \"{file}\"")
+    expect Peers.batches.is_empty()
+  })
+}
+
+test "names that are set aside are looked up while the feed is open, behind later ones"
+    with scenarios {
+  run_as_written()
+  with_tool(() => {
+    scenarios.write_file("words", "pacmen\n")
+    Peers.delay_ms = 15_000
+    process = start_command("screen marks --words words --rate 6 --batch 2 --backlog 1")
+    for name in ["pacmen.a", "pacmen.b", "pacmen.c", "acne.d", "pacmen.e"] {
+      process.type_text("{name}\n")
+      scenarios.wait(1s)
+    }
+
+    scenarios.wait(1m)
+    expect Peers.batches.map(batch => batch.join(" "))
+      == ["pacmen.a", "acne.d pacmen.b", "pacmen.c pacmen.e"]
+    process.close_input()
+    expect process.wait_for_exit(1m) == 0
+  })
+}
+
+test "a signal files the names that were set aside, unconfirmed" with scenarios {
+  run_as_written()
+  with_tool(() => {
+    scenarios.write_file("words", "pacmen\n")
+    Peers.delay_ms = 10_000
+    process = start_command("screen marks --words words --batch 1 --workers 1 --backlog 0")
+    process.type_text("pacmen.a\npacmen.b\npacmen-n0rthwind.c\nacme.d\n")
+    scenarios.wait(15s)
+    process.signal(:term)
+    expect process.wait_for_exit(1s) == 143
+    printed = process.stdout()
+    expect printed.count("holder not confirmed, {Gap.stopped.message}") == 3
+    expect printed.contains("pacmen-n0rthwind.c: scores 92, {Gap.stopped.message}")
+    expect printed.ends_with(
+      "4 in cases (2 only as coincidences), 0 held by the mark's owner, 0 dropped\n"
+    )
+  })
+}

@@ -60,7 +60,7 @@ test "a coincidence is read before the ending, and keeps its score and its edits
   expect reads_as("xn--hgel-0ra.de", "GE", "Hügel") == "hügel"
 }
 
-test "an inexact match, a mark with an ending and one that runs into the name's aren't coincidences" {
+test "no inexact match is a coincidence, nor a mark that has an ending or runs into one" {
   expect reads_as("phase.com", "Chase", "phase") is none
   expect reads_as(each("homestays.com", "homestayscom.net"), "Stays.com", "homestays homestayscom")
     is none

@@ -68,7 +68,8 @@ fn quoted(chars: [Char]) -> Text {
   if chars is [c] and not is_ascii(c) { "{text} (U+{Int(c).hex(4).upper_ascii()})" } else { text }
 }
 
-pub fn summary(tally: Tally) -> Text {
-  "{tally.screened} screened, {tally.close} close: {tally.filed} in cases, "
+pub fn summary(tally: Tally, has_words: Bool) -> Text {
+  coincidences = if has_words { " ({tally.only_coincidences} only as coincidences)" } else { "" }
+  "{tally.screened} screened, {tally.close} close: {tally.filed} in cases{coincidences}, "
     + "{tally.owned} held by the mark's owner, {tally.dropped} dropped"
 }
