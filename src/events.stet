@@ -5,6 +5,7 @@ import ./domains { text_of }
 import ./edits { Kind }
 import ./findings { Finding }
 import ./matches { Match }
+import ./readings { Reading }
 
 type Event = filed(Entry) | owned(Entry) | dropped(Entry) | summary(Summary)
 
@@ -19,11 +20,20 @@ data Entry {
   score: Int,
   lookup: Finding? = none,
   edits: List<TextEdit>,
+  reads_as: Reading?,
 }
 
 data TextEdit { kind: Kind, at: Int, from: Text, to: Text }
 
-data Summary { screened: Int, malformed: Int, close: Int, filed: Int, owned: Int, dropped: Int }
+data Summary {
+  screened: Int,
+  malformed: Int,
+  close: Int,
+  filed: Int,
+  owned: Int,
+  dropped: Int,
+  coincidences: Int?,
+}
 
 pub fn outcome_line(outcome: Outcome) -> Text {
   line(match outcome {
@@ -34,9 +44,10 @@ pub fn outcome_line(outcome: Outcome) -> Text {
   })
 }
 
-pub fn summary_line(tally: Tally) -> Text {
+pub fn summary_line(tally: Tally, has_words: Bool) -> Text {
   Tally { screened, malformed, close, filed, owned, dropped, .. } = tally
-  line(:summary(Summary { screened, malformed, close, filed, owned, dropped }))
+  coincidences = if has_words { some(tally.only_coincidences) } else { none }
+  line(:summary(Summary { screened, malformed, close, filed, owned, dropped, coincidences }))
 }
 
 fn entry(found: Match) -> Entry {
@@ -54,6 +65,7 @@ fn entry(found: Match) -> Entry {
         to: text_of(change.to),
       }
     }),
+    reads_as: found.reads_as,
   }
 }
 

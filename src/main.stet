@@ -49,7 +49,7 @@ data Invent {
 }
 
 Command is cli.Cli
-Screen is cli.Cli { marks as "MARKS", feed as "FEED" }
+Screen is cli.Cli { marks as "MARKS", feed as "FEED", words as "--words FILE" }
 Invent is cli.Cli { marks as "MARKS" }
 
 table Exit    | code: u8 {
@@ -113,7 +113,12 @@ fn screen_feed(options: Screen, watchlist: Watchlist) -> Exit {
 
     tally = Desk.tally()
     has_words = options.words is not none
-    if options.json { write(events.summary_line(tally)) } else { write_report(has_words) }
+    if options.json {
+      write(events.summary_line(tally, has_words))
+    } else {
+      write_report(has_words)
+    }
+
     if feed_error is some(e) { fail bad_input("the feed broke off: {e}") }
     if tally.malformed > 0 or tally.failed_lookups > 0 { :incomplete } else { :complete }
   }

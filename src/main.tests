@@ -842,6 +842,46 @@ test "a list with no words finds no coincidences" with scenarios {
   )
 }
 
+test "--json says how each coincidence reads, and how many names are only that" with scenarios {
+  rows: [Str] = ["GE,General Electric", "PayPal,PayPal Inc"]
+  ge = `"mark":"GE","mark_letters":"ge","score":100,"lookup":`
+  printed = [
+    `{"event":"filed","case":1,"name":"paypa1.net","registered":"paypa1.net",`
+      + `"mark":"PayPal","mark_letters":"paypal","score":95,"lookup":`
+      + `{"confirmed":{"holder":"Quickflip LLC","in_use":false}},`
+      + `"edits":[{"kind":"lookalike","at":5,"from":"1","to":"l"},`
+      + `{"kind":"ending","at":6,"from":".net","to":""}]}`,
+    `{"event":"filed","case":2,"name":"large.net","registered":"large.net",`
+      + ge
+      + `{"confirmed":{"holder":"Parkside Domains","in_use":false}},`
+      + `"edits":[{"kind":"added_words","at":0,"from":"lar","to":""},`
+      + `{"kind":"ending","at":5,"from":".net","to":""}],"reads_as":["large"]}`,
+    `{"event":"filed","case":2,"name":"page24.com","registered":"page24.com",`
+      + ge
+      + `{"confirmed":{"in_use":false}},`
+      + `"edits":[{"kind":"added_words","at":0,"from":"pa","to":""},`
+      + `{"kind":"added_words","at":4,"from":"24","to":""},`
+      + `{"kind":"ending","at":6,"from":".com","to":""}],"reads_as":["page","24"]}`,
+    `{"event":"summary","screened":3,"malformed":0,"close":3,"filed":3,"owned":0,"dropped":0,`
+      + `"coincidences":2}`,
+  ]
+
+  (names, options) = ("large.net page24.com paypa1.net", "--batch 1 --workers 1 --json")
+  expect_report_with_words(rows, "page\nlarge\n", names, options, printed.join("\n") + "\n")
+}
+
+test "--json says how the owner's coincidence reads too" with scenarios {
+  run_as_written()
+  with_tool(() => {
+    scenarios.write_file("words", "pacmen\n")
+    ran = run_command("screen marks --words words --json", input: "pacmen.org\n")
+    expect ran.stdout.lines() is [event, summary]
+      and event.starts_with(`{"event":"owned"`)
+      and event.ends_with(`,"reads_as":["pacmen"]}`)
+      and summary.ends_with(`"filed":0,"owned":1,"dropped":0,"coincidences":0}`)
+  })
+}
+
 test "a list of words that can't be used exits with 2, before any lookup" with scenarios {
   run_as_written()
   with_tool(() => {
