@@ -5,7 +5,7 @@ import ./alignment { max_words_cost, reaches }
 import ./domains { Domain }
 import ./edits { Edit, are_true_edits, edited, is_typo, of_steps }
 import ./marks { Mark }
-import ./readings { Reading }
+import ./readings { Reading, Stem }
 import ./shapes { is_double_letter, is_same_letter, split }
 import ./spelling { has_no_separator, is_separator }
 import ./vocabulary { Vocabulary }
@@ -22,7 +22,7 @@ pub type Match {
   pub readonly edits: List<Edit>,
 
   // How the name reads, if it only has the mark by coincidence.
-  pub readonly reads_as: Reading?,
+  pub readonly reads_as: Reading? = none,
 }
   // The edits turn exactly this name into this mark.
   claim edited(@domain.chars, @edits) == @mark.letters
@@ -113,11 +113,7 @@ pub table max_cost(letter_count: Int) -> Size {
 }
 
 // Returns none unless the name is close to the mark.
-pub fn compare(
-  domain: Frozen<Domain>,
-  mark: Frozen<Mark>,
-  vocabulary: Vocabulary = Vocabulary.empty(),
-) -> Match? {
+pub fn compare(domain: Frozen<Domain>, mark: Frozen<Mark>) -> Match? {
   claim if contains_whole(domain.value, mark.value) { result is not none }
   claim if result is some(found) { found.domain == domain and found.mark == mark }
 
@@ -136,20 +132,37 @@ pub fn compare(
     return none
   }
 
-  reads_as = if score == whole_score {
-    coincidence(domain.value, mark.value, vocabulary)
-  } else {
-    none
-  }
-
-  Match { domain, mark, score, edits: of_steps(domain.chars, mark.letters, best.steps), reads_as }
+  Match { domain, mark, score, edits: of_steps(domain.chars, mark.letters, best.steps) }
 }
 
-// The name has the whole mark. Returns how it reads, if that's a coincidence.
-fn coincidence(domain: Domain, mark: Mark, vocabulary: Vocabulary) -> Reading? {
-  if vocabulary.is_empty() or mark.has_ending { return none }
-  if end_in_ending(domain, mark.letters) is not none { return none }
-  readings.without_mark(domain.chars[..domain.ending_at], mark.letters, vocabulary)
+// Gives a reading to each of a name's matches that's a coincidence.
+pub fn judged(domain: Domain, take matches: List<Match>, vocabulary: Vocabulary) -> List<Match> {
+  proved require every found in matches { found.domain.value == domain }
+  claim result.size == (old matches).size
+  claim every at, found in result { found.is_like((old matches)[at]) }
+
+  if vocabulary.is_empty() or not matches.any(may_be_coincidence) { return matches }
+  stem = Stem(domain.chars[..domain.ending_at], vocabulary)
+  for edit found in matches {
+    if may_be_coincidence(found) {
+      found = Match { ..found, reads_as: stem.reading_without(found.mark.letters) }
+    }
+  }
+
+  matches
+}
+
+pub spec fn Match.is_like(self, other: Match) -> Bool {
+  @domain == other.domain
+    and @mark == other.mark
+    and @score == other.score
+    and @edits == other.edits
+}
+
+fn may_be_coincidence(found: Match) -> Bool {
+  found.score == whole_score
+    and not found.mark.has_ending
+    and end_in_ending(found.domain.value, found.mark.letters) is none
 }
 
 // Returns how much of the name to look for the mark in. A mark without an ending is only followed

@@ -46,10 +46,10 @@ test "a longer mark allows more typos" {
 
 // `words` has spaces between them.
 fn reads_as(name: Str, title: Str, words: Str) -> Text? {
-  (domain, mark) = (samples.domain(name), samples.mark_list([title])[0])
-  found = compare(domain, mark, vocabulary.parse(words.replace(" ", "\n")))
-    else panic("the name is close to the mark")
-  expect compare(domain, mark) == Match { ..found, reads_as: none }
+  domain = samples.domain(name)
+  compared = compare(domain, samples.mark_list([title])[0]) else panic("the name is close")
+  found = judged(domain.value, [compared], vocabulary.parse(words.replace(" ", "\n")))[0]
+  expect Match { ..found, reads_as: none } == compared
   found.reads_as.map(parts => parts.join(" + "))
 }
 

@@ -8,31 +8,52 @@ import ./vocabulary { Vocabulary }
 // A name's parts as they're shown, such as "page" and "24".
 pub type Reading = List<Text>
 
+// A name before its ending. Its words are looked up once, however many marks it has.
+pub type Stem {
+  pub readonly chars: List<Char>,
+
+  // For each position, where each listed word that starts there stops.
+  word_ends: List<List<Size>>,
+}
+
 // The best reading of the name from some position on. Its first part, or the separator at that
 // position, stops at `end`.
 data Rest { parts: Int, has_mark: Bool, end: Int }
 
-// `stem` is a name before its ending. Returns a reading with the fewest parts, or none if any of
-// those has the mark as a part.
-pub fn without_mark(stem: [Char], mark: [Char], vocabulary: Vocabulary) -> Reading? {
+pub fn Stem.new(chars: [Char], vocabulary: Vocabulary) -> Stem {
+  Stem {
+    chars,
+    word_ends: List.filled_by(chars.size, start => word_ends(chars, start, vocabulary)),
+  }
+}
+
+fn word_ends(chars: [Char], start: Size, vocabulary: Vocabulary) -> List<Size> {
+  var ends = List<Size>()
+  for at in start..min(start + vocabulary.longest, chars.size) {
+    if is_separator(chars[at]) { break }
+    if vocabulary.has(chars[start..at + 1]) { ends.push(at + 1) }
+  }
+
+  ends
+}
+
+// Returns a reading with the fewest parts, or none if any of those has the mark as a part.
+pub fn Stem.reading_without(self, mark: [Char]) -> Reading? {
   require mark.size > 0
 
-  var rests = List.filled(stem.size + 1, Rest { parts: 0, has_mark: false, end: stem.size })
-  for at in reverse 0..stem.size { rests[at] = best_rest(stem, at, mark, vocabulary, rests) }
-  if rests[0].has_mark { none } else { shown(stem, rests) }
+  size = @chars.size
+  var rests = List.filled(size + 1, Rest { parts: 0, has_mark: false, end: size })
+  for at in reverse 0..size { rests[at] = @best_rest(at, mark, rests) }
+  if rests[0].has_mark { none } else { shown(@chars, rests) }
 }
 
 // `rests` has the best reading from each later position.
-fn best_rest(stem: [Char], at: Size, mark: [Char], vocabulary: Vocabulary, rests: [Rest]) -> Rest {
-  if is_separator(stem[at]) { return Rest { ..rests[at + 1], end: at + 1 } }
+fn Stem.best_rest(self, at: Size, mark: [Char], rests: [Rest]) -> Rest {
+  if is_separator(@chars[at]) { return Rest { ..rests[at + 1], end: at + 1 } }
 
   var best = part_before(rests, at + 1)
-  for end in at + 2..min(at + vocabulary.longest, stem.size) + 1 {
-    if is_separator(stem[end - 1]) { break }
-    if vocabulary.has(stem[at..end]) { best = better(best, part_before(rests, end)) }
-  }
-
-  end = end_of_mark(stem, at, mark) else return best
+  for end in @word_ends[at] { best = better(best, part_before(rests, end)) }
+  end = end_of_mark(@chars, at, mark) else return best
   better(best, Rest { ..part_before(rests, end), has_mark: true })
 }
 

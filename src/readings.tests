@@ -4,7 +4,7 @@ import ./plain
 // `words` has spaces between them.
 fn reading(stem: Str, mark: Str, words: Str) -> Text? {
   listed = vocabulary.parse(words.replace(" ", "\n"))
-  without_mark(stem.char_list(), mark.char_list(), listed).map(parts => parts.join(" + "))
+  Stem(stem.char_list(), listed).reading_without(mark.char_list()).map(parts => parts.join(" + "))
 }
 
 test "a mark inside a word, or across two, isn't a part" {

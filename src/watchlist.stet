@@ -5,7 +5,7 @@ part proofs/watchlist
 import ./alignment
 import ./domains { Domain }
 import ./marks { Mark, MarkId }
-import ./matches { Match, compare, contains_whole, letters_in, max_cost, spells }
+import ./matches { Match, compare, contains_whole, judged, letters_in, max_cost, spells }
 import ./shapes { shape }
 import ./spelling { is_separator }
 import ./trie { Trie }
@@ -101,8 +101,8 @@ pub fn Watchlist.screen(self, domain: Frozen<Domain>) -> List<Match> {
       }
     }
 
-    if compare(domain, @marks[id], @vocabulary) is some(found) { matches.push(found) }
+    if compare(domain, @marks[id]) is some(found) { matches.push(found) }
   }
 
-  matches
+  judged(domain.value, matches, @vocabulary)
 }
