@@ -14,6 +14,7 @@ pub type Suspect {
   claim every found in @matches {
     found.domain == @domain and (found.is_coincidence() or found.score <= @score)
   }
+  claim any found in @matches { found.score == @score }
   claim @matches.all(found => found.is_coincidence())
     or any found in @matches { not found.is_coincidence() and found.score == @score }
 
