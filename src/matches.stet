@@ -5,7 +5,7 @@ import ./alignment { max_words_cost, reaches }
 import ./domains { Domain }
 import ./edits { Edit, are_true_edits, edited, is_typo, of_steps }
 import ./marks { Mark }
-import ./readings { Reading, Stem }
+import ./readings { Reading, Stem, is_set_off }
 import ./shapes { is_double_letter, is_same_letter, split }
 import ./spelling { has_no_separator, is_separator }
 import ./vocabulary { Vocabulary }
@@ -42,6 +42,11 @@ pub type Match {
       and every end in @domain.ending_at + 1..@domain.chars.size + 1 {
         not runs_into_ending(@domain.value, end, @mark.letters)
       }
+  }
+
+  // A mark that separators set off is never one, whatever the list of words holds.
+  claim if @reads_as is not none {
+    not is_set_off(@domain.chars[..@domain.ending_at], @mark.letters)
   }
 
 pub fn Match.is_coincidence(self) -> Bool { @reads_as is not none }
@@ -84,7 +89,7 @@ spec fn runs_into_ending(domain: Domain, end: Int, letters: [Char]) -> Bool {
 
 pub spec fn letters_in(name: [Char]) -> [Char] { name.filter(counts) }
 
-spec fn counts(c: Char) -> Bool {
+pub spec fn counts(c: Char) -> Bool {
   if Int(c) < 128 { c != '-' and c != '_' and c != '.' } else { not is_separator(c) }
 }
 
