@@ -5,6 +5,7 @@ import ./desk { DeskState }
 import ./findings { Registration }
 import ./lookups { Pace, PerMinute }
 import ./samples
+import ./vocabulary
 
 type Millis = Int where 0 <= it <= 25_000
 type Answer = records | slow_down(Millis) | unavailable | refused
@@ -74,9 +75,9 @@ test "whatever the service answers, it's never asked too fast and each name is f
   batch_size: Few,
 ) {
   sim.set_max_delay(0ms)  // Otherwise a request takes a while to reach the fake.
-  names = List.filled_by(16, n => "acme.t{n}")
+  names = List.filled_by(16, n => "acme.t{n}") + List.filled_by(8, n => "pacmen.t{n}")
   io.save("feed", names.join("\n"))
-  watchlist = Watchlist(samples.mark_list(["Acme"]))
+  watchlist = Watchlist(samples.mark_list(["Acme"]), vocabulary.parse("pacmen"))
   with Server = Service { replies, spacing: 1m / rate } {
     with Registry = SlowRegistry {}, Pace = lookups.limiter(rate), Desk = DeskState(0) {
       expect run(io.reader("feed"), watchlist, workers, batch_size, _ => {}) is none
