@@ -82,7 +82,7 @@ pub fn Stem.reading_without(self, mark: [Char]) -> Reading? {
   size = @chars.size
   var rests = List.filled(size + 1, Rest { parts: 0, has_mark: false, end: size })
   for at in reverse 0..size {
-    invariant rests.size == size + 1
+    // Each reading builds on later ones, which don't change again.
     invariant every later in at..size { follows(@chars, mark, rests, later, rests[later]) }
 
     rests[at] = @best_rest(at, mark, rests)

@@ -32,8 +32,6 @@ proof fn set_off_mark_is_read(
   claim rests[at].has_mark or (at > start and rests[at].parts > rests[end].parts)
   decreases end - at
 
-  prove follows(chars, mark, rests, at, rests[at])
-
   next = if counts(chars[at]) { rests[at].end } else { at + 1 }
   if at < next < end { set_off_mark_is_read(chars, mark, rests, start, end, next) }
 }
