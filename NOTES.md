@@ -36,6 +36,8 @@
   coincidences.
 - A listed word is reduced to its letters as a mark is, so `ice cream` is the word `icecream`, which
   isn't in `ice-cream.test`. A `#` line may be indented.
+- A mark that lies wholly in the name's ending isn't searched for, so it doesn't count as set off.
+  `workshop.shop` is a coincidence for Shop if `workshop` is listed.
 - A listed word of one letter is shown like any other single character, joined to those it touches.
 - A name that IDNA forbids is screened as it is, so that it can't pass for a repeat of the real name.
   So `ａｃｍｅ.test` is only a lookalike, even of the mark ＡＣＭＥ, and Punycode that decodes to

@@ -32,20 +32,51 @@ the backlog's size and the service's limits.
 - **MARKS** is CSV with the columns `mark` and `owner`. Repeat a mark to give it more owners.
 - **FEED** has a name on each line, in Unicode or Punycode. Blank lines and `#` lines are ignored,
   and so is a byte-order mark at the start of any line.
+- **`--words FILE`** has an ordinary word on each line, in UTF-8, and tells coincidences apart as
+  described below. Byte-order marks, `#` lines and lines with no letters or digits are ignored.
 - **The service** is at the address in `LOOKUP_URL`. It gets `POST /lookup` with
-  `{"names":["acm3.test"]}`, and answers `{"records":{"acm3.test":{"holder":"Mallory","in_use":true}}}`.
-  A holder may be null, and a name that it doesn't know is left out.
+  `{"names":["acm3.test"]}`, and answers
+  `{"records":{"acm3.test":{"holder":"Mallory","in_use":true}}}`. A holder may be null, and a name
+  that it doesn't know is left out.
 - **The report** is printed when the feed and the lookups have ended, or at Ctrl-C or SIGTERM. Its
   last line has the totals, so one without that line was cut off.
 - **With `--json`,** a line's `event` is `filed`, `owned`, `dropped` or, at the end, `summary`.
-  Positions there count Unicode code points from 0.
+  Positions there count Unicode code points from 0. With `--words`, an event about a coincidence
+  ends with `reads_as`, and the summary with `coincidences`.
 
 It exits with 1 if a line was malformed or a lookup failed, 2 if an option or an input couldn't be
 used, and 3 if output was lost. A run that's stopped exits with its signal, unless output was lost.
 
 On four cores, a million names took 9 s against 1,000 marks, and 32 s against 10,000. Nothing is
 saved between runs. A run keeps about 1 KB in memory for each name that's waiting or in a case, and
-about 120 bytes for each that it dropped.
+about 120 bytes for each that it dropped. A list of 500,000 words takes 1 s to read, and 60 MB.
+
+## Coincidences
+`pagecount.com` has the whole mark GE, and enough names like it crowd imitations out of the backlog.
+With `--words`, a name is read, before its ending, as listed words, single characters and the mark.
+Only the mark may have separators inside. A whole match is a coincidence if none of the readings
+with the fewest parts has the mark as a part. So `pineapple.com` is one for Apple if that word is
+listed, but `applestore.com` isn't, since apple + store is as short as apples + tore.
+
+An inexact match is never a coincidence. Nor is a mark that has an ending, runs into the name's, or
+is set off by separators, as in `ge-page.com`.
+
+A list that lacks a word can misjudge a name either way. Without `page`, `pagecount.com` isn't a
+coincidence. With `apples` and `tore` but not `store`, `applestore.com` is one.
+
+A name whose matches are all coincidences is set aside, and doesn't count toward `--backlog`. One
+that has other matches too waits in the backlog by the best of those, and is set aside where it
+would be dropped. Set-aside names fill the room left in a lookup once the backlog is empty, in the
+order that they were set aside. None is dropped, so a run lasts until they've all been looked up.
+
+Each mark's coincidences share a case, without the owner's, and these cases are printed last. The
+totals say how many names are in no other, as in `6 in cases (2 only as coincidences)`.
+
+    Case 3: GE, coincidences (1 name, 1 known to be in use)
+      pagecount.com: reads as page + count, held by Quickflip LLC, in use
+        at 1, remove the added "pa"
+        at 5, remove the added "count"
+        at 10, remove the ending ".com"
 
 ## Endings and spellings
 A name's ending is its last label. It's the last two if the last is two ASCII letters, the one
@@ -77,25 +108,32 @@ Each item ends with where its proof stops. What lies beyond is only tested.
   than NOTES.md allows, and none if the name has the whole mark. The proof takes the program's word
   for which characters look alike or are separators, and stops before printing.
 - **Whole marks.** A line whose name contains a listed mark, before its ending or running into it,
-  gets a match for that mark, however many marks there are. The backlog never drops a name with such
-  a match. A name that has a mark's letters in a row before its ending, with at most hyphens,
+  gets a match for that mark, however many marks there are. A name with such a match is never
+  dropped. A name that has a mark's letters in a row before its ending, with at most hyphens,
   underscores and dots between them, is whole in any script. No visible letter is a separator, and
   nor is any character of a mark's letters. The proof starts from the parsed name, the place of its
   ending and the mark's letters, and takes the program's word for which other characters beyond
   ASCII are separators. It doesn't cover splitting the feed into lines, removing byte-order marks,
   or carrying the results from the cores to the backlog.
+- **Coincidences.** Whatever the list of words holds, no inexact match is a coincidence, nor a mark
+  that has an ending, runs into the name's, or is set off by separators before the ending. Which
+  other matches are coincidences is only tested.
 - **Owners.** Each mark has the owners in its rows of the CSV, and no others. Each name is settled
   with its own record from the service's answer. No case has a name whose record names one of that
   mark's owners, and no other name is refused a case. The proof starts from the decoded CSV and
   JSON, and takes the program's word for which spellings are the same holder or the same mark.
-- **The backlog.** A name is only dropped from a full backlog, and no name left waiting has a lower
-  score. It only grows past its limit when all its names have whole marks.
-- **Nothing is lost or repeated.** Each new close name that's handed to the backlog either waits or
-  is reported as dropped. A lookup takes only names that were waiting, and they wait no longer. Each
-  of their matches gets one outcome, and the compiler refuses code that would lose a batch or settle
-  it twice. The cases have each filed match once, with the others for its mark and holder. The
-  number of close names equals those waiting, being looked up, filed, owned and dropped. These are
-  proved of each step, and not that a run goes on until the backlog is empty, or prints it all.
+- **The backlog.** A name is only dropped from a full backlog, and no name left in it has a lower
+  score. It only grows past its limit when all its names have whole marks that aren't coincidences.
+- **Set-aside names.** A name with only coincidences is set aside, and leaves the backlog as it was.
+  Set-aside names take none of its room. They only enter a lookup that has emptied it, the earliest
+  first. The proof doesn't cover time, and a lookup of them uses a worker and a turn like any other.
+- **Nothing is lost or repeated.** Each new close name that's handed to the backlog either waits,
+  there or set aside, or is reported as dropped. A lookup takes only names that were waiting, and
+  they wait no longer. Each of their matches gets one outcome, and the compiler refuses code that
+  would lose a batch or settle it twice. The cases have each filed match once, with the others for
+  its mark and holder, or with its mark's other coincidences. The number of close names equals those
+  waiting, being looked up, filed, owned and dropped. These are proved of each step, and not that a
+  run goes on until the backlog is empty, or prints it all.
 - **The rate limit.** Only the workers ask the service, and none tries more lookups, retries
   included, than the turns that it has had from the limiter. The proof doesn't cover that each try
   is one HTTP request, how far apart the turns are, or pauses.
@@ -103,6 +141,8 @@ Each item ends with where its proof stops. What lies beyond is only tested.
 ## What's only tested
 - Which inexact names count as close, their scores, and that the index finds them. These are
   compared with a plain search that shares no code with the program, among many similar marks.
+- Which whole matches are coincidences, and the reading that's shown, against a plain search that
+  tries every reading. The built program is also run on 200,000 names with 500,000 words.
 - Where a name's ending starts, by examples and against the same plain search.
 - That a name which is spelled like a mark, or as it would have to be registered, has the mark's
   letters, character by character through Unicode.
@@ -110,7 +150,8 @@ Each item ends with where its proof stops. What lies beyond is only tested.
 - The time between requests, and pauses, with up to eight workers and generated refusals and delays.
   The spacing is of requests as they're sent, with a tenth to spare (at most 1 s) for the network.
   They're also timed at a real HTTP server that hangs up and cuts its replies short.
-- Parsing, printing, the table of lookalikes, which names share a lookup, and the order of cases.
+- Parsing, printing, the table of lookalikes, which names share a lookup, the order of cases, and
+  the count of names that are only coincidences.
 - The whole command, on a simulated machine with failing calls and signals, and on a flood of
   200,000 names against a real HTTP server.
 
