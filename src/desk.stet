@@ -117,7 +117,7 @@ spec fn is_rightly_settled(outcome: Outcome) -> Bool {
     and (outcome is :owned(_, _)) == is_owners(finding, match_of(outcome).mark.value)
 }
 
-// Has new names wait, and returns the matches that were dropped to make room.
+// Puts new names in the backlog or sets them aside. Returns the matches that were dropped.
 pub fn DeskState.admit(edit self, screened: Screened) -> List<Outcome> {
   claim every outcome in result {
     outcome is :dropped(found) and not contains_whole(found.domain.value, found.mark.value)

@@ -7,7 +7,7 @@ pub type Suspect {
   pub readonly domain: Frozen<Domain>,
   pub readonly matches: List<Match>,
 
-  // These are of its best match. A coincidence is only that if it has no other kind.
+  // These are of its best match, leaving out coincidences unless it has nothing else.
   pub readonly score: Score,
   pub readonly closest_mark: MarkId,
 }
