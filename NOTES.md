@@ -1,11 +1,12 @@
 # Notes
 
 ## Open questions
-- May a lookup of only set-aside names start while the feed is still open? It does today, whenever
-  the backlog is empty, or a feed that never ends would never have them all looked up. But that
-  lookup uses a worker and a turn, and so do its retries. A name that arrives just after it waits
-  longer than it would have, and in a burst that can cost a full backlog a name. Rule 7 is taken to
-  be about room in the backlog and in each lookup, and not about that delay.
+- What if a mark's owner has a listed phrase in its own name, as Privacy Labs has `privacy`? Treating
+  its names as undisclosed would put them in a case about its own mark, against rule 2. So today they
+  still count as the owner's for that mark, and in all else the holder is a stand-in: another mark's
+  case says "holder not disclosed", and no `--json` event gives the holder, not even `owned`. The
+  catch is that if MARKS lists a privacy service as an owner, all of that service's names stay out of
+  that mark's cases, as they do without `--proxies`.
 
 ## Rules that must always hold
 1. The edits that come with a name turn exactly that name into the mark.
@@ -15,9 +16,11 @@
 5. No close match goes missing or is counted twice: it's in a case, the owner's, or dropped.
 6. The lookup service is never asked faster than its limit allows.
 7. Once it's set aside, a name never causes another to be dropped, and is never looked up in place
-   of one in the backlog.
+   of one in the backlog. This is about room in the backlog and in each lookup, and not about time.
 8. A mark that separators set off from the rest of the name is never a coincidence, whatever the list
    of words holds. Nor is an inexact match, or a mark that has an ending or runs into the name's.
+9. No case, and no line in one, says that a name is held by a stand-in.
+10. The list of proxies never changes which names are looked up or dropped.
 
 ## Other rules
 - A mark is compared as its letters and digits in lower case, so the edits for Blue Finch end at
@@ -58,8 +61,12 @@
 - A lookup takes the strongest name, then the others that are closest to the same mark, and then
   does the same with the rest until it's full. If that empties the backlog, set-aside names fill the
   room that's left, in the order that they were set aside.
+- A lookup of only set-aside names may start while the feed is open, whenever the backlog is empty.
+  It uses a worker and a turn, so a name that arrives just after it waits longer.
 - A name that's repeated in a run is taken once, even if it was dropped.
 - A holder is the owner only if the two are spelled the same, apart from case and outer spaces.
+- A phrase in the list of proxies is compared by the same rule, so `strasse` is in Straße. Accents
+  count, however they're typed, so `prive` isn't in Privé, nor `gizli` in GİZLİ.
 - A name that resembles two marks, and is held by the owner of one, enters the other's cases.
 - A name whose lookup failed enters a case that says so, even though it may be the owner's.
 - A mark's names with undisclosed holders share one case, and its unconfirmed names share another.
