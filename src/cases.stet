@@ -3,14 +3,18 @@
 import ./findings { Finding, Registration, is_owners }
 import ./marks { MarkId, holder_key }
 import ./matches { Match }
+import ./proxies { Proxies }
 
 pub type Exhibit {
   pub readonly case_number: Int,
   pub readonly found: Match,
   pub readonly finding: Finding,
+
+  // The finding as the lookup gave it, with any stand-in still there.
+  original: ProofOnly<Finding>,
 }
   // A case is made of exhibits, so it never has a name that's confirmed as the mark owner's.
-  claim not is_owners(@finding, @found.mark.value)
+  claim not is_owners(@original, @found.mark.value)
 
 pub type Case = List<Exhibit> where it.size > 0
 
@@ -18,26 +22,44 @@ pub type Case = List<Exhibit> where it.size > 0
 // alone.
 type Party = holder(key: Text) | undisclosed | unconfirmed | coincidences
 
-pub type Casebook { numbers: Map<(MarkId, Party), Int>, pub readonly exhibits: List<Exhibit> }
+pub type Casebook {
+  pub readonly proxies: Proxies,
+  numbers: Map<(MarkId, Party), Int>,
+  pub readonly exhibits: List<Exhibit>,
+}
+  // No case gives a stand-in as a name's holder, and that's all that it leaves out of a finding.
+  claim every exhibit in @exhibits { not @proxies.has_stand_in(exhibit.finding) }
+  claim every exhibit in @exhibits {
+    exhibit.finding == @proxies.without_stand_in(exhibit.original)
+  }
+  claim every method { @proxies == old @proxies }
+
   // Each mark and party has a case number of its own, which all of its exhibits carry.
   claim every index, entry in @numbers.entry_list() { entry.value == index + 1 }
   claim every exhibit in @exhibits { @numbers.get(subject_of(exhibit)) == exhibit.case_number }
 
-pub fn Casebook.new() -> Casebook { Casebook { numbers: Map(), exhibits: [] } }
+pub fn Casebook.new(take proxies: Proxies = Proxies.empty()) -> Casebook {
+  Casebook { proxies, numbers: Map(), exhibits: [] }
+}
 
 // Puts a match in its case, which is opened if need be. Returns none if the name is the owner's.
 pub fn Casebook.file(edit self, found: Match, finding: Finding) -> Exhibit? {
   claim (result is none) == is_owners(finding, found.mark.value)
   claim if result is some(exhibit) {
-    exhibit.found == found and exhibit.finding == finding and @exhibits == old @exhibits + [exhibit]
+    exhibit.found == found
+      and exhibit.finding == @proxies.without_stand_in(finding)
+      and @exhibits == old @exhibits + [exhibit]
   } else {
     identical(self, old self)
   }
 
+  // This comes first, since the owner's own name may contain a listed phrase.
   if finding.confirms_owner_of(found.mark.value) { return none }
+
+  shown = @proxies.without_stand_in(finding)
   next_number = @numbers.size + 1
-  case_number = @numbers.get_or_insert((found.mark.id, party_of(found, finding)), next_number)
-  exhibit = Exhibit { case_number, found, finding }
+  case_number = @numbers.get_or_insert((found.mark.id, party_of(found, shown)), next_number)
+  exhibit = Exhibit { case_number, found, finding: shown, original: proof_only(finding) }
   @exhibits.push(exhibit)
   exhibit
 }

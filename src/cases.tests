@@ -59,3 +59,23 @@ test "a case of coincidences comes last, even with the most names in use" {
   _ = book.file_name("acne.test", held_by("Eve"))
   expect book.by_urgency().map(case => case[0].case_number) == [2, 1]
 }
+
+test "names with stand-ins share the case of those with no holder, and stay in use or not" {
+  var book = Casebook(proxies.parse("privacy\nby proxy"))
+  expect book.file_name("acme.a", held_by("REDACTED FOR PRIVACY", in_use: true)) == [1]
+  expect book.file_name("acme.b", held_by("Mallory")) == [2]
+  expect book.file_name("acme.c", held_by(none)) == [1]
+  expect book.file_name("acme.d", held_by("Domains By Proxy, LLC")) == [1]
+  expect book.file_name("acme.e", :unconfirmed(:no_record)) == [3]
+  expect book.by_urgency()[0].map(exhibit => exhibit.finding)
+    == [held_by(none, in_use: true), held_by(none), held_by(none)]
+}
+
+test "an owner that has a listed phrase stays out of its mark's cases, and is a stand-in in others" {
+  var book = Casebook(proxies.parse("ltd"))
+  expect book.file_name(each("acme.test", "pacmen.test"), held_by("Acme Ltd")).is_empty()
+  expect book.file_name("acme-northwind.test", held_by("Acme Ltd")) == [1]
+  expect book.exhibits is [exhibit]
+    and exhibit.found.mark.title == "Northwind"
+    and exhibit.finding == held_by(none)
+}

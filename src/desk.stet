@@ -5,9 +5,10 @@ import ./backlog { Backlog }
 import ./cases { Case, Casebook, Exhibit }
 import ./findings { Finding, is_owners }
 import ./matches { Match, contains_whole }
+import ./proxies { Proxies }
 import ./suspects { Suspect }
 
-// What became of one match.
+// What became of one match. Its finding never gives a stand-in as the holder.
 pub type Outcome = filed(Exhibit) | owned(Match, Finding) | dropped(Match)
 
 // What screening found in one piece of the feed.
@@ -67,11 +68,11 @@ pub shared port Desk = DeskState {
 
 const changed = tasks.Notify.new()
 
-pub fn DeskState.new(backlog_limit: Size) -> DeskState {
+pub fn DeskState.new(backlog_limit: Size, take proxies: Proxies = Proxies.empty()) -> DeskState {
   DeskState {
     backlog: Backlog(backlog_limit),
     set_aside: Deque(),
-    casebook: Casebook(),
+    casebook: Casebook(proxies),
     seen: Set(),
     counts: Tally {},
     has_feed_ended: false,
@@ -112,9 +113,16 @@ spec fn exhibit_of(outcome: Outcome) -> Exhibit? {
   if outcome is :filed(exhibit) { exhibit } else { none }
 }
 
-spec fn is_rightly_settled(outcome: Outcome) -> Bool {
-  finding_of(outcome) is some(finding)
-    and (outcome is :owned(_, _)) == is_owners(finding, match_of(outcome).mark.value)
+// A match, the finding that's reported for it, and whether it's left out as the owner's.
+type Settlement = (Match, Finding?, Bool)
+
+spec fn settlement_of(outcome: Outcome) -> Settlement {
+  (match_of(outcome), finding_of(outcome), outcome is :owned(_, _))
+}
+
+// Whether a name is the owner's goes by what the lookup found, whatever the proxies are.
+spec fn right_settlement(found: Match, finding: Finding, proxies: Proxies) -> Settlement {
+  (found, proxies.without_stand_in(finding), is_owners(finding, found.mark.value))
 }
 
 // Puts new names in the backlog or sets them aside. Returns the matches that were dropped.
@@ -219,29 +227,29 @@ pub fn DeskState.take_batch(edit self, max_size: Size) -> Batch {
   Batch { suspects }
 }
 
-// Each of these names' matches, with the finding in that name's position.
-spec fn paired(suspects: [Suspect], findings: [Finding]) -> [(Match, Finding?)] {
+// Each of these names' matches, settled by the finding in that name's position.
+spec fn paired(suspects: [Suspect], findings: [Finding], proxies: Proxies) -> [Settlement] {
   last = suspects.last() else return []
   at = suspects.size - 1
-  paired(suspects[..at], findings) + last.matches.map(found => (found, findings.get(at)))
+  finding = findings.get(at) else return []
+  paired(suspects[..at], findings, proxies)
+    + last.matches.map(found => right_settlement(found, finding, proxies))
 }
 
 pub fn DeskState.settle(edit self, take batch: Batch, findings: [Finding]) -> List<Outcome> {
   require findings.size == batch.suspects.size
 
-  // Each match gets exactly one outcome, with its own name's finding.
-  claim result.map(outcome => (match_of(outcome), finding_of(outcome)))
-    == paired(old batch.suspects, findings)
+  // Each match gets exactly one outcome, by its own name's finding.
+  claim result.map(settlement_of) == paired(old batch.suspects, findings, old @casebook.proxies)
 
   // The owner's names stay out of the casebook, and all of the others go in.
-  claim every outcome in result { is_rightly_settled(outcome) }
   claim @casebook.exhibits == old @casebook.exhibits + result.filter_map(exhibit_of)
 
   Batch { suspects } = take batch
   var outcomes = List<Outcome>()
   for index, suspect in suspects {
-    invariant outcomes.map(outcome => (match_of(outcome), finding_of(outcome)))
-      == paired(suspects[..index], findings)
+    invariant outcomes.map(settlement_of)
+      == paired(suspects[..index], findings, old @casebook.proxies)
     invariant @casebook.exhibits == old @casebook.exhibits + outcomes.filter_map(exhibit_of)
 
     finding = findings[index]
@@ -266,15 +274,16 @@ fn is_in_ordinary_case(outcome: Outcome) -> Bool {
 }
 
 fn file_matches(edit casebook: Casebook, matches: [Match], finding: Finding) -> List<Outcome> {
-  claim result.map(outcome => (match_of(outcome), finding_of(outcome)))
-    == matches.map(found => (found, some(finding)))
-  claim every outcome in result { is_rightly_settled(outcome) }
+  claim result.map(settlement_of)
+    == matches.map(found => right_settlement(found, finding, old casebook.proxies))
   claim casebook.exhibits == old casebook.exhibits + result.filter_map(exhibit_of)
 
   var outcomes = List<Outcome>()
   for found in matches {
-    filed = casebook.file(found, finding)
-    outcomes.push(if filed is some(exhibit) { :filed(exhibit) } else { :owned(found, finding) })
+    outcomes.push(match casebook.file(found, finding) {
+      some(exhibit) => :filed(exhibit)
+      none => :owned(found, casebook.proxies.without_stand_in(finding))
+    })
   }
 
   outcomes

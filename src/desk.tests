@@ -117,3 +117,14 @@ test "a name is counted as only a coincidence if that's all that it's filed for"
   _ = desk.settle(take batch, [held_by(holder)])
   expect desk.tally() == Tally { screened: 1, close: 1, filed, only_coincidences, owned: 1 - filed }
 }
+
+test "no outcome gives a stand-in, even one that's the owner" {
+  var desk = DeskState(9, proxies.parse("ltd"))
+  _ = desk.admit(screened(["acme-northwind.test"]))
+  batch = desk.take_batch(9)
+  outcomes = desk.settle(take batch, [held_by("Acme Ltd", in_use: true)])
+  undisclosed = held_by(none, in_use: true)
+  expect outcomes is [:owned(_, finding), :filed(exhibit)]
+    and finding == undisclosed
+    and exhibit.finding == undisclosed
+}

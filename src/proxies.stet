@@ -1,5 +1,6 @@
 // The list of phrases that tell a stand-in, such as a privacy service, from a real holder.
 import unicode
+import ./findings { Finding, Registration }
 import ./marks { holder_key }
 
 const byte_order_mark = "\u{feff}"
@@ -18,7 +19,28 @@ fn phrase_in(line: Str) -> Text? {
   if phrase.is_empty() or phrase.starts_with("#") { none } else { holder_key(phrase) }
 }
 
-pub fn Proxies.is_stand_in(self, holder: Str) -> Bool {
+fn Proxies.is_stand_in(self, holder: Str) -> Bool {
   key = holder_key(holder)
   @phrases.any(phrase => key.contains(phrase))
+}
+
+// The finding gives a holder, and that contains a listed phrase.
+pub spec fn Proxies.has_stand_in(self, finding: Finding) -> Bool {
+  finding is :confirmed(Registration { holder: some(holder), .. })
+    and any phrase in @phrases { holder_key(holder).contains(phrase) }
+}
+
+// Returns the finding as it's reported, in which a stand-in is no holder at all.
+pub fn Proxies.without_stand_in(self, finding: Finding) -> Finding {
+  claim if @has_stand_in(finding) {
+    result == :confirmed(Registration { holder: none, in_use: finding.is_in_use() })
+  } else {
+    result == finding
+  }
+
+  match finding {
+    :confirmed(Registration { holder: some(holder), in_use }) if @is_stand_in(holder) =>
+      :confirmed(Registration { holder: none, in_use })
+    else => finding
+  }
 }
