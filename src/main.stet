@@ -12,6 +12,7 @@ import ./lookups { Pace, PerMinute }
 import ./made_up { MadeUpRegistry }
 import ./marks { Mark }
 import ./pipeline { BatchSize, Workers }
+import ./proxies { Proxies }
 import ./registry { Registry, RemoteRegistry }
 import ./report
 import ./vocabulary { Vocabulary }
@@ -34,6 +35,7 @@ data Screen {
   marks: cli.File,        // CSV with the columns mark and owner
   feed: cli.FileOrDash?,  // a name on each line, or else standard input
   words: cli.File?,       // set aside coincidences, going by this list of ordinary words
+  proxies: cli.File?,     // take a holder for undisclosed if it has a phrase in this list
   backlog: Size = 2000,   // drop the weakest matches when more than this many wait
   rate: PerMinute = 120,  // the most lookups in a minute
   batch: BatchSize = 20,  // the most names in one lookup
@@ -49,7 +51,11 @@ data Invent {
 }
 
 Command is cli.Cli
-Screen is cli.Cli { marks as "MARKS", feed as "FEED", words as "--words FILE" }
+
+Screen is cli.Cli {
+  marks as "MARKS", feed as "FEED", words as "--words FILE", proxies as "--proxies FILE"
+}
+
 Invent is cli.Cli { marks as "MARKS" }
 
 table Exit    | code: u8 {
@@ -71,6 +77,11 @@ fn read_marks(path: Path) -> List<Frozen<Mark>> {
 fn read_words(file: cli.File?) -> Vocabulary {
   path = file?.path() else return Vocabulary.empty()
   vocabulary.parse(io.read_text(path) catch e { fail bad_input("{e}") })
+}
+
+fn read_proxies(file: cli.File?) -> Proxies {
+  path = file?.path() else return Proxies.empty()
+  proxies.parse(io.read_text(path) catch e { fail bad_input("{e}") })
 }
 
 fn configured_registry() -> RemoteRegistry {
@@ -105,8 +116,9 @@ fn screen(options: Screen) -> Exit {
 }
 
 fn screen_feed(options: Screen, watchlist: Watchlist) -> Exit {
+  listed_proxies = read_proxies(options.proxies)
   feed = io.reader_or_stdin(options.feed?.path()) catch e { fail bad_input("{e}") }
-  with Pace = lookups.limiter(options.rate), Desk = DeskState(options.backlog) {
+  with Pace = lookups.limiter(options.rate), Desk = DeskState(options.backlog, listed_proxies) {
     feed_error = pipeline.run(feed, watchlist, options.workers, options.batch, outcomes => {
       if options.json { write_events(outcomes) }
     })

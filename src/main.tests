@@ -882,12 +882,13 @@ test "--json says how the owner's coincidence reads too" with scenarios {
   })
 }
 
-test "a list of words that can't be used exits with 2, before any lookup" with scenarios {
+test "a list of words or proxies that can't be used exits with 2, before any lookup"
+    with scenarios {
   run_as_written()
   with_tool(() => {
     scenarios.write_file("latin1.txt", concat(["page\nh", [0xfc], "gel\n"]))
     file = each("missing.txt", "latin1.txt", ".")
-    ran = run_command("screen marks feed --words {file}")
+    ran = run_command("screen marks feed {each("--words", "--proxies")} {file}")
     expect ran.exit_code == 2
       and ran.stdout == ""
       and ran.stderr.starts_with("lookalike: \"{file}\"")
@@ -932,4 +933,186 @@ test "a signal files the names that were set aside, unconfirmed" with scenarios 
       "4 in cases (2 only as coincidences), 0 held by the mark's owner, 0 dropped\n"
     )
   })
+}
+
+// As `expect_made_up_report`, with `phrases` for the list of proxies.
+fn expect_report_with_proxies(phrases: Str, names: Str, options: Str, printed: Str) {
+  run_as_written()
+  with_tool(() => {
+    scenarios.write_file("marks", "mark,owner\nAcme,Acme Corp\nGE,General Electric\n")
+    scenarios.write_file("words", "page\ncount\nstore\n")
+    scenarios.write_file("proxies", phrases)
+    scenarios.write_file("feed", names.replace(" ", "\n") + "\n")
+    expect run_command("screen marks feed --made-up --proxies proxies {options}")
+      == CommandResult { stdout: printed }
+  })
+}
+
+test "a name that has a stand-in joins the case of those with no holder" with scenarios {
+  phrases = "parkside\n"
+  names = "acme-shop.com acme-pay.com acme-help.com acme-login.com acm3.com"
+  expect_report_with_proxies(
+    phrases,
+    names,
+    "",
+    """
+      Case 1: Acme, holder not disclosed (3 names, 1 known to be in use)
+        acme-shop.com: has the whole mark, in use
+          at 5, remove the added "-shop"
+          at 10, remove the ending ".com"
+        acme-help.com: has the whole mark, not in use
+          at 5, remove the added "-help"
+          at 10, remove the ending ".com"
+        acm3.com: scores 93, not in use
+          at 4, replace the lookalike "3" with "e"
+          at 5, remove the ending ".com"
+
+      Case 2: Acme, held by Quickflip LLC (1 name, 0 known to be in use)
+        acme-pay.com: has the whole mark, not in use
+          at 5, remove the added "-pay"
+          at 9, remove the ending ".com"
+
+      5 screened, 5 close: 4 in cases, 1 held by the mark's owner, 0 dropped
+
+      """,
+  )
+}
+
+test "a listed phrase is found in any case, even inside a word" with scenarios {
+  phrases = "\u{feff}# privacy services\r\n\r\n  FLIP llc  \r\n  # mallory\r\nSide Dom\r\n"
+  names = "acme-shop.com acme-pay.com acme-cloud.com ge-parts.com"
+  expect_report_with_proxies(
+    phrases,
+    names,
+    "",
+    """
+      Case 1: Acme, holder not disclosed (2 names, 1 known to be in use)
+        acme-shop.com: has the whole mark, in use
+          at 5, remove the added "-shop"
+          at 10, remove the ending ".com"
+        acme-pay.com: has the whole mark, not in use
+          at 5, remove the added "-pay"
+          at 9, remove the ending ".com"
+
+      Case 3: GE, holder not disclosed (1 name, 1 known to be in use)
+        ge-parts.com: has the whole mark, in use
+          at 3, remove the added "-parts"
+          at 9, remove the ending ".com"
+
+      Case 2: Acme, held by J. Mallory (1 name, 0 known to be in use)
+        acme-cloud.com: has the whole mark, not in use
+          at 5, remove the added "-cloud"
+          at 11, remove the ending ".com"
+
+      4 screened, 4 close: 4 in cases, 0 held by the mark's owner, 0 dropped
+
+      """,
+  )
+}
+
+test "a phrase's spaces and punctuation have to match as written" with scenarios {
+  phrases = "j mallory\nparkside  domains\nquickflip llc ltd\nquick.*\n"
+  names = "acme-shop.com acme-pay.com acme-cloud.com"
+  expect_report_with_proxies(
+    phrases,
+    names,
+    "",
+    """
+      Case 1: Acme, held by Parkside Domains (1 name, 1 known to be in use)
+        acme-shop.com: has the whole mark, in use
+          at 5, remove the added "-shop"
+          at 10, remove the ending ".com"
+
+      Case 2: Acme, held by Quickflip LLC (1 name, 0 known to be in use)
+        acme-pay.com: has the whole mark, not in use
+          at 5, remove the added "-pay"
+          at 9, remove the ending ".com"
+
+      Case 3: Acme, held by J. Mallory (1 name, 0 known to be in use)
+        acme-cloud.com: has the whole mark, not in use
+          at 5, remove the added "-cloud"
+          at 11, remove the ending ".com"
+
+      3 screened, 3 close: 3 in cases, 0 held by the mark's owner, 0 dropped
+
+      """,
+  )
+}
+
+test "a coincidence's line doesn't give a stand-in" with scenarios {
+  phrases = "quickflip\n"
+  names = "pagecount.com pagestore.com ge-parts.com ge-shop.com"
+  expect_report_with_proxies(
+    phrases,
+    names,
+    "--words words",
+    """
+      Case 1: GE, holder not disclosed (1 name, 1 known to be in use)
+        ge-parts.com: has the whole mark, in use
+          at 3, remove the added "-parts"
+          at 9, remove the ending ".com"
+
+      Case 2: GE, coincidences (2 names, 2 known to be in use)
+        pagecount.com: reads as page + count, holder not disclosed, in use
+          at 1, remove the added "pa"
+          at 5, remove the added "count"
+          at 10, remove the ending ".com"
+        pagestore.com: reads as page + store, held by Parkside Domains, in use
+          at 1, remove the added "pa"
+          at 5, remove the added "store"
+          at 10, remove the ending ".com"
+
+      4 screened, 4 close: 3 in cases (2 only as coincidences), 1 held by the mark's owner, 0 dropped
+
+      """,
+  )
+}
+
+test "--json gives no holder for a name that has a stand-in" with scenarios {
+  phrases = "Parkside Domains\n"
+  names = "acme-shop.com acme-pay.com acme-parts.com"
+  printed = [
+    `{"event":"filed","case":1,"name":"acme-shop.com","registered":"acme-shop.com",`
+      + `"mark":"Acme","mark_letters":"acme","score":100,`
+      + `"lookup":{"confirmed":{"in_use":true}},`
+      + `"edits":[{"kind":"added_words","at":4,"from":"-shop","to":""},`
+      + `{"kind":"ending","at":9,"from":".com","to":""}]}`,
+    `{"event":"filed","case":2,"name":"acme-pay.com","registered":"acme-pay.com",`
+      + `"mark":"Acme","mark_letters":"acme","score":100,`
+      + `"lookup":{"confirmed":{"holder":"Quickflip LLC","in_use":false}},`
+      + `"edits":[{"kind":"added_words","at":4,"from":"-pay","to":""},`
+      + `{"kind":"ending","at":8,"from":".com","to":""}]}`,
+    `{"event":"filed","case":1,"name":"acme-parts.com","registered":"acme-parts.com",`
+      + `"mark":"Acme","mark_letters":"acme","score":100,`
+      + `"lookup":{"confirmed":{"in_use":true}},`
+      + `"edits":[{"kind":"added_words","at":4,"from":"-parts","to":""},`
+      + `{"kind":"ending","at":10,"from":".com","to":""}]}`,
+    `{"event":"summary","screened":3,"malformed":0,"close":3,"filed":3,"owned":0,"dropped":0}`,
+  ]
+
+  expect_report_with_proxies(phrases, names, "--json", printed.join("\n") + "\n")
+}
+
+test "a list with no phrases changes nothing" with scenarios {
+  phrases = "# none yet\n\n   \n"
+  names = "acme-shop.com acme-help.com"
+  expect_report_with_proxies(
+    phrases,
+    names,
+    "",
+    """
+      Case 1: Acme, held by Parkside Domains (1 name, 1 known to be in use)
+        acme-shop.com: has the whole mark, in use
+          at 5, remove the added "-shop"
+          at 10, remove the ending ".com"
+
+      Case 2: Acme, holder not disclosed (1 name, 0 known to be in use)
+        acme-help.com: has the whole mark, not in use
+          at 5, remove the added "-help"
+          at 10, remove the ending ".com"
+
+      2 screened, 2 close: 2 in cases, 0 held by the mark's owner, 0 dropped
+
+      """,
+  )
 }
