@@ -1116,3 +1116,84 @@ test "a list with no phrases changes nothing" with scenarios {
       """,
   )
 }
+
+test "an owner that has a listed phrase keeps its names out of its mark's cases, and is never named"
+    with scenarios {
+  run_as_written()
+  with_tool(() => {
+    scenarios.write_file("proxies", "ltd\n")
+    scenarios.write_file("feed", "acme.org\nacme-northwind.org\n")
+    expect run_command("screen marks feed --proxies proxies") == CommandResult {
+      stdout: """
+        Case 1: Northwind, holder not disclosed (1 name, 1 known to be in use)
+          acme-northwind.org: has the whole mark, in use
+            at 1, remove the added "acme-"
+            at 15, remove the ending ".org"
+
+        2 screened, 2 close: 1 in cases, 1 held by the mark's owner, 0 dropped
+
+        """,
+    }
+
+    events = run_command("screen marks feed --proxies proxies --json").stdout
+    expect events.count(`"event":"owned"`) == 2
+    expect events.count(`"lookup":{"confirmed":{"in_use":true}}`) == 3
+  })
+}
+
+table Registrant | text: Str {
+  owner          | "Acme Ltd"
+  squatter       | "Mallory"
+  redacted       | "REDACTED FOR PRIVACY"
+  purposes       | "Redacted for Privacy Purposes"
+  by_proxy       | "Domains By Proxy, LLC"
+  proxy_ltd      | "ByProxy Ltd"
+  blank          | ""
+}
+
+table Phrase | text: Str {
+  privacy    | "privacy"
+  by_proxy   | "BY PROXY"
+  purpose    | "purpose"
+  comma      | ","
+  ltd        | "Ltd"
+}
+
+table AcmeStem | text: Str {
+  whole        | "acme"
+  lookalike    | "acm3"
+  typo         | "acne"
+  coincidence  | "pacmen"
+}
+
+type Holdings = List<(AcmeStem, Registrant)> where it.size <= 12
+
+test "a list changes no lookup, and the report is as if the service had withheld its stand-ins" (
+  holdings: Holdings,
+  phrases: Set<Phrase>,
+) with scenarios {
+  run_as_written()
+  with_tool(() => {
+    var withheld = Map<Text, Text>()
+    for number, (stem, holder) in holdings {
+      name = "{stem.text}.t{number}"
+      is_stand_in = holder != :owner
+        and phrases.any(phrase => holder.text.lower_ascii().contains(phrase.text.lower_ascii()))
+      Peers.other_holders[name] = holder.text
+      withheld[name] = if is_stand_in { "" } else { holder.text }
+    }
+
+    scenarios.write_file("feed", withheld.keys().join("\n"))
+    scenarios.write_file("words", "pacmen\n")
+    scenarios.write_file("proxies", phrases.map(phrase => "{phrase.text}\n").join(""))
+    Peers.delay_ms = 1200  // Several workers then have lookups under way.
+    command = "screen marks feed --words words --backlog 4 --batch 2"
+    _ = run_command(command)
+    asked = copy Peers.batches
+    with_list = run_command("{command} --proxies proxies")
+    expect with_list.exit_code == 0 and Peers.batches == asked + asked
+
+    Peers.other_holders = withheld
+    expect with_list == run_command(command)
+  })
+}
