@@ -47,6 +47,7 @@ pub fn Casebook.file(edit self, found: Match, finding: Finding) -> Exhibit? {
   claim (result is none) == is_owners(finding, found.mark.value)
   claim if result is some(exhibit) {
     exhibit.found == found
+      and exhibit.original == finding
       and exhibit.finding == @proxies.without_stand_in(finding)
       and @exhibits == old @exhibits + [exhibit]
   } else {
