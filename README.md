@@ -34,6 +34,9 @@ the backlog's size and the service's limits.
   and so is a byte-order mark at the start of any line.
 - **`--words FILE`** has an ordinary word on each line, in UTF-8, and tells coincidences apart as
   described below. Byte-order marks, `#` lines and lines with no letters or digits are ignored.
+- **`--proxies FILE`** has a phrase on each line, in UTF-8, and tells stand-ins from real holders as
+  described below. Spaces around a phrase, byte-order marks, blank lines and `#` lines, indented or
+  not, are ignored.
 - **The service** is at the address in `LOOKUP_URL`. It gets `POST /lookup` with
   `{"names":["acm3.test"]}`, and answers
   `{"records":{"acm3.test":{"holder":"Mallory","in_use":true}}}`. A holder may be null, and a name
@@ -78,6 +81,23 @@ totals say how many names are in no other, as in `6 in cases (2 only as coincide
         at 5, remove the added "count"
         at 10, remove the ending ".com"
 
+## Stand-ins
+Many records give a privacy service, or words such as REDACTED FOR PRIVACY, in place of the holder.
+With `--proxies`, a holder is a stand-in if it contains a listed phrase, such as `privacy` or
+`by proxy`, in any case and even inside a word. Spaces and punctuation within the phrase have to
+match as written.
+
+A name that has a stand-in is reported as if the service had disclosed no holder. It joins its mark's
+"holder not disclosed" case, or says that on its line if it's a coincidence, and its `--json` events
+give no holder. Whether it's in use stays as the service said, and the list has no say in which names
+are looked up or dropped.
+
+A mark's owner is still its owner if it has a listed phrase in its own name. Its names stay out of
+that mark's cases, and in any other mark's they have no holder.
+
+Each holder is searched for every phrase, which takes about 2 ms for a lookup of 20 names if there
+are 10,000 phrases.
+
 ## Endings and spellings
 A name's ending is its last label. It's the last two if the last is two ASCII letters, the one
 before is `co`, `com`, `net`, `org`, `gov`, `edu` or `ac`, and another label comes before that.
@@ -120,8 +140,13 @@ Each item ends with where its proof stops. What lies beyond is only tested.
   other matches are coincidences is only tested.
 - **Owners.** Each mark has the owners in its rows of the CSV, and no others. Each name is settled
   with its own record from the service's answer. No case has a name whose record names one of that
-  mark's owners, and no other name is refused a case. The proof starts from the decoded CSV and
-  JSON, and takes the program's word for which spellings are the same holder or the same mark.
+  mark's owners, and no other name is refused a case, whatever the list of proxies holds. The proof
+  starts from the decoded CSV and JSON, and takes the program's word for which spellings are the
+  same holder or the same mark.
+- **Stand-ins.** No name is filed, or reported as the owner's, with a holder that contains a listed
+  phrase. Such a name has no holder and is in use if the service said so, and every other name keeps
+  what its lookup found. The proof starts from the parsed phrases, takes the program's word for which
+  spellings differ only in case, and stops before printing.
 - **The backlog.** A name is only dropped from a full backlog, and no name left in it has a lower
   score. It only grows past its limit when all its names have whole marks that aren't coincidences.
 - **Set-aside names.** A name with only coincidences is set aside, and leaves the backlog as it was.
@@ -147,6 +172,8 @@ Each item ends with where its proof stops. What lies beyond is only tested.
 - That a name which is spelled like a mark, or as it would have to be registered, has the mark's
   letters, character by character through Unicode.
 - Which holders are the same, from the CSV and the reply to the output, by a hand-written table.
+- Reading the list of proxies, and that it changes no lookup and drops no name. Generated runs are
+  compared with runs that have no list, and with a service that withholds its stand-ins itself.
 - The time between requests, and pauses, with up to eight workers and generated refusals and delays.
   The spacing is of requests as they're sent, with a tenth to spare (at most 1 s) for the network.
   They're also timed at a real HTTP server that hangs up and cuts its replies short.
