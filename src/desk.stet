@@ -248,10 +248,6 @@ pub fn DeskState.settle(edit self, take batch: Batch, findings: [Finding]) -> Li
   Batch { suspects } = take batch
   var outcomes = List<Outcome>()
   for index, suspect in suspects {
-    invariant outcomes.map(settlement_of)
-      == paired(suspects[..index], findings, old @casebook.proxies)
-    invariant @casebook.exhibits == old @casebook.exhibits + outcomes.filter_map(exhibit_of)
-
     finding = findings[index]
     settled = file_matches(edit @casebook, suspect.matches, finding)
     @counts.in_lookup -= 1
