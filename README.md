@@ -121,47 +121,45 @@ reported at all. To catch `baer` for Bär, `atandt` for AT&T or `stays.net` for 
 spelling as a mark of its own.
 
 ## What's proved
-Each item ends with where its proof stops. What lies beyond is only tested.
+The proofs are about single steps, such as matching a name or filing it. Reading the input, passing
+the options and lists to those steps, and printing are only tested. So is that a run goes on until
+every name has an outcome. The proofs also take the program's word for which characters look alike,
+which beyond ASCII are separators, where a name's ending starts, which marks have an ending, and
+which spellings are the same mark or holder.
 
-- **Edits.** A match's edits turn exactly that name into that mark's letters. Each is of the kind
-  that it says: a swap is a swap, and added words lie outside the mark. A match has no more typos
-  than NOTES.md allows, and none if the name has the whole mark. The proof takes the program's word
-  for which characters look alike or are separators, and stops before printing.
-- **Whole marks.** A line whose name contains a listed mark, before its ending or running into it,
-  gets a match for that mark, however many marks there are. A name with such a match is never
-  dropped. A name that has a mark's letters in a row before its ending, with at most hyphens,
-  underscores and dots between them, is whole in any script. No visible letter is a separator, and
-  nor is any character of a mark's letters. The proof starts from the parsed name, the place of its
-  ending and the mark's letters, and takes the program's word for which other characters beyond
-  ASCII are separators. It doesn't cover splitting the feed into lines, removing byte-order marks,
-  or carrying the results from the cores to the backlog.
-- **Coincidences.** Whatever the list of words holds, no inexact match is a coincidence, nor a mark
-  that has an ending, runs into the name's, or is set off by separators before the ending. Which
-  other matches are coincidences is only tested.
-- **Owners.** Each mark has the owners in its rows of the CSV, and no others. Each name is settled
-  with its own record from the service's answer. No case has a name whose record names one of that
-  mark's owners, and no other name is refused a case, whatever the list of proxies holds. The proof
-  starts from the decoded CSV and JSON, and takes the program's word for which spellings are the
-  same holder or the same mark.
+- **Edits.** A match's edits turn exactly that name into that mark's letters. A swap is a swap, and
+  added words lie outside the mark. A match has no more typos than NOTES.md allows, and none if the
+  name has the whole mark. Of an edit that removes "the ending", it's only proved that it runs from a
+  dot to the end of the name. Today it can take in more than the ending, as in `acme.evil.com`.
+- **Whole marks.** A name that contains a listed mark, before its ending or running into it, gets a
+  match for that mark, however many marks there are. A name with such a match is never dropped. In
+  any script, it's enough to have the mark's letters in a row before the ending, with at most
+  hyphens, underscores and dots between them. No visible letter is taken for a separator.
+- **Coincidences.** Whatever the list of words holds, only a name that has the whole mark can be a
+  coincidence. It's never one if the mark has an ending, runs into the name's, or is set off by
+  separators before the ending. Which other names are coincidences is only tested. A name that also
+  imitates the mark can still be one, as `lng-banking.com` is for ING if `banking` is listed.
+- **Owners.** Each mark has the owners in its rows of the CSV, and no others. Each name is judged by
+  its own record in the service's answer. It's left out of a mark's cases if that record names one of
+  the mark's owners, and for no other reason, whatever the list of proxies holds.
 - **Stand-ins.** No name is filed, or reported as the owner's, with a holder that contains a listed
-  phrase. Such a name has no holder and is in use if the service said so, and every other name keeps
-  what its lookup found. The proof starts from the parsed phrases, takes the program's word for which
-  spellings differ only in case, and stops before printing.
-- **The backlog.** A name is only dropped from a full backlog, and no name left in it has a lower
-  score. It only grows past its limit when all its names have whole marks that aren't coincidences.
+  phrase. Such a name has no holder, and is in use if the service said so. Every other name keeps
+  what its lookup found.
+- **The backlog.** When a name is added, one is only pushed out if the backlog is full, and no name
+  left in it has a lower score. It only grows past its limit when all its names have whole marks that
+  aren't coincidences. That no name is dropped in any other way is only tested.
 - **Set-aside names.** A name with only coincidences is set aside, and leaves the backlog as it was.
   Set-aside names take none of its room. They only enter a lookup that has emptied it, the earliest
-  first. The proof doesn't cover time, and a lookup of them uses a worker and a turn like any other.
-- **Nothing is lost or repeated.** Each new close name that's handed to the backlog either waits,
-  there or set aside, or is reported as dropped. A lookup takes only names that were waiting, and
-  they wait no longer. Each of their matches gets one outcome, and the compiler refuses code that
-  would lose a batch or settle it twice. The cases have each filed match once, with the others for
-  its mark and holder, or with its mark's other coincidences. The number of close names equals those
-  waiting, being looked up, filed, owned and dropped. These are proved of each step, and not that a
-  run goes on until the backlog is empty, or prints it all.
-- **The rate limit.** Only the workers ask the service, and none tries more lookups, retries
-  included, than the turns that it has had from the limiter. The proof doesn't cover that each try
-  is one HTTP request, how far apart the turns are, or pauses.
+  first. They can still delay other names, since a lookup of them uses a worker and a turn.
+- **Nothing is lost or repeated.** Each new close name that reaches the backlog waits, there or set
+  aside, or is reported as dropped. A lookup takes only names that were waiting, and they wait no
+  longer. Each of their matches gets exactly one outcome, and each that's filed is in exactly one
+  case. A case is about one mark. Gathering its names by holder, or as coincidences, is only tested.
+- **The totals.** The number of close names equals those waiting, being looked up, filed, owned and
+  dropped. That each name is counted under the right one of these is only tested.
+- **The rate limit.** Only the workers ask the service, and each try, even a retry, first gets a turn
+  of its own from the limiter. How far apart the turns are, pauses, and that a try is just one HTTP
+  request are only tested.
 
 ## What's only tested
 - Which inexact names count as close, their scores, and that the index finds them. These are
