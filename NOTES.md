@@ -1,13 +1,5 @@
 # Notes
 
-## Open questions
-- What if a mark's owner has a listed phrase in its own name, as Privacy Labs has `privacy`? Treating
-  its names as undisclosed would put them in a case about its own mark, against rule 2. So today they
-  still count as the owner's for that mark, and in all else the holder is a stand-in: another mark's
-  case says "holder not disclosed", and no `--json` event gives the holder, not even `owned`. The
-  catch is that if MARKS lists a privacy service as an owner, all of that service's names stay out of
-  that mark's cases, as they do without `--proxies`.
-
 ## Rules that must always hold
 1. The edits that come with a name turn exactly that name into the mark.
 2. A name that's confirmed as the mark owner's is never in a case about that mark.
@@ -67,6 +59,9 @@
 - A holder is the owner only if the two are spelled the same, apart from case and outer spaces.
 - A phrase in the list of proxies is compared by the same rule, so `strasse` is in Straße. Accents
   count, however they're typed, so `prive` isn't in Privé, nor `gizli` in GİZLİ.
+- An owner that has a listed phrase in its name stays the owner of its own mark, and is a stand-in
+  in all else, so not even an `owned` event gives it. If MARKS lists a privacy service as an owner,
+  all of that service's names stay out of that mark's cases.
 - A name that resembles two marks, and is held by the owner of one, enters the other's cases.
 - A name whose lookup failed enters a case that says so, even though it may be the owner's.
 - A mark's names with undisclosed holders share one case, and its unconfirmed names share another.
