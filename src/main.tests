@@ -432,6 +432,15 @@ test "a report that's lost after a signal exits with 3 too" with scenarios {
   })
 }
 
+test "a stopped run waits for a reader that takes over a minute" with scenarios {
+  with_tool(() => {
+    faults = "sigterm(peer_call, 1), slow(Stdout.write_unbuffered, 1, 70s)"
+    ran = simulate(replay: faults, () => screen_mixed_feed())
+    expect ran.exit_code == 143
+    expect_whole_marks(ran.stdout, :stopped)
+  })
+}
+
 test "whatever fails, no whole mark goes missing unless the exit code says so" with scenarios {
   with_tool(() => {
     ran = simulate(() => screen_mixed_feed())
