@@ -441,6 +441,40 @@ test "a stopped run waits for a reader that takes over a minute" with scenarios 
   })
 }
 
+// The totals come last, and every name that they count has been printed.
+fn is_whole_report(printed: Str) -> Bool {
+  totals = printed.lines().last() else return false
+  if not printed.ends_with("\n") { return false }
+  if totals.starts_with(`{"event":"summary"`) {
+    totals.contains(`"close":` + "{printed.lines().size - 1},")
+  } else {
+    totals.contains(" close: {printed.count(": has the whole mark")} in cases")
+  }
+}
+
+type StopMillis = Int where 100 <= it <= 4000
+type WriteNumber = Int where 1 <= it <= 3
+type StallSeconds = Int where 1 <= it <= 7200
+
+test "whenever a run is stopped and however its reader stalls, the report is whole" (
+  stop: StopMillis,
+  stalled: WriteNumber,
+  stall: StallSeconds,
+  is_json: Bool,
+) with scenarios {
+  with_tool(() => {
+    Peers.delay_ms = 700
+    simulate(replay: "slow(Stdout.write_unbuffered, {stalled}, {stall}s)", () => {
+      format = if is_json { "--json" } else { "" }
+      process = start_command("screen marks --batch 1 --backlog 1 {format}")
+      process.type_text("{mixed_feed.join("\n")}\n")
+      scenarios.wait(Duration.from_ms(stop))
+      process.signal(:term)
+      expect process.wait_for_exit(3h) == 143 and is_whole_report(process.stdout())
+    })
+  })
+}
+
 test "whatever fails, no whole mark goes missing unless the exit code says so" with scenarios {
   with_tool(() => {
     ran = simulate(() => screen_mixed_feed())
