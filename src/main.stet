@@ -15,14 +15,12 @@ import ./pipeline { BatchSize, Workers }
 import ./proxies { Proxies }
 import ./registry { Registry, RemoteRegistry }
 import ./report
+import ./stopping
 import ./vocabulary { Vocabulary }
 import ./watchlist { Watchlist }
 
 // Only the workers ask the service, and they wait for their turns.
 claim never uses Registry except [pipeline.work_through_backlog]
-
-// How long the report may take after a signal.
-const stop_grace = 1m
 
 const names_per_write = 4096
 
@@ -163,7 +161,7 @@ fn run(command: Command) -> u8 {
 
 fn main() -> u8 {
   command = cli.read<Command>("lookalike") catch e { return cli.report(e) }
-  (exit_code, received) = sockets.until_signal([:int, :term, :hup], stop_grace, () => run(command))
+  (exit_code, received) = stopping.until_stopped(() => run(command))
 
   // Exiting with the signal would pass for a stop that wrote its report.
   if received is some(signal) and exit_code != Exit.lost_output.code {

@@ -4,6 +4,7 @@ import server/scenarios {
   CommandResult, FakeResponse, PeerRequest, Peers, peer_address, run_command, set_peer,
   start_command,
 }
+import unix { SignalKind }
 import ./findings { Gap, Registration }
 
 table Trouble | status: Int | pause_seconds: Int? {
@@ -471,6 +472,25 @@ test "whenever a run is stopped and however its reader stalls, the report is who
       scenarios.wait(Duration.from_ms(stop))
       process.signal(:term)
       expect process.wait_for_exit(3h) == 143 and is_whole_report(process.stdout())
+    })
+  })
+}
+
+test "a second signal ends a run at once, unless it's only the first one repeated" with scenarios {
+  with_tool(() => {
+    (first, second) = (each(SignalKind.int, :term, :hup), each(SignalKind.int, :term, :hup))
+    simulate(replay: "slow(Stdout.write_unbuffered, 1, 600s)", () => {
+      process = start_command("screen marks")
+      process.type_text("acme.a\n")
+      for _ in 0..2 {
+        scenarios.wait(100ms)
+        process.signal(first)
+      }
+
+      expect process.wait_for_exit(2m) is none
+      process.signal(second)
+      expect process.wait_for_exit(10ms) is some(code)
+        and (code == first.exit_code() or code == second.exit_code())
     })
   })
 }
