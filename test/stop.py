@@ -1,0 +1,63 @@
+#!/usr/bin/env python3
+"""Stops the built program where a simulation can't: with real pipes, and while it's busy."""
+import os
+import signal
+import subprocess
+import time
+
+PROGRAM = os.environ["PROGRAM"]
+
+
+def write(path, lines):
+    with open(path, "w") as file:
+        file.writelines(f"{line}\n" for line in lines)
+
+
+def start(arguments):
+    command = [PROGRAM, "screen", *arguments.split(), "--made-up"]
+    return subprocess.Popen(command, stdout=subprocess.PIPE, text=True)
+
+
+def finish(run):
+    """Returns the exit code and the rest of the output."""
+    try:
+        printed, _ = run.communicate(timeout=20)
+        return run.returncode, printed
+    finally:
+        run.kill()
+
+
+def stop_while_it_reads_a_list(arguments):
+    run = start(arguments)
+    with open("pipe", "w"):  # This waits until the program has opened it too.
+        run.terminate()
+        ending = finish(run)
+    assert ending == (3, ""), (arguments, ending)
+
+
+def stop_twice_while_nobody_reads(stop):
+    run = start("marks feed --json --batch 5000")
+    try:
+        run.stdout.readline()
+        run.send_signal(stop)
+        time.sleep(2)
+        assert run.poll() is None
+        run.send_signal(stop)
+        assert run.wait(20) == -stop
+    finally:
+        run.kill()
+
+
+# The program would inherit a signal that's ignored here, as under nohup.
+STOPS = [signal.SIGINT, signal.SIGTERM, signal.SIGHUP]
+for stop in STOPS:
+    signal.signal(stop, signal.SIG_DFL)
+
+os.mkfifo("pipe")
+write("marks", ["mark,owner", "Acme,Acme Ltd"])
+write("feed", (f"acme-{number}.com" for number in range(20_000)))
+
+for stop in STOPS:
+    stop_twice_while_nobody_reads(stop)
+for arguments in ["pipe feed", "marks feed --words pipe", "marks feed --proxies pipe --json"]:
+    stop_while_it_reads_a_list(arguments)
