@@ -509,8 +509,8 @@ test "whatever fails, no whole mark goes missing unless the exit code says so" w
       137 if not ran.stdout.contains(Gap.stopped.message) =>
         expect_whole_marks(ran.stdout, :lookup_failed, screened_count(ran.stdout))
 
-      // SIGTERM can come before the feed has been read, or partway through it.
-      143 if ran.stdout == "" or ran.stdout.starts_with("0 screened") =>
+      // SIGTERM can come before main starts, before the feed has been read, or partway through it.
+      143 if (ran.stdout == "" and ran.stderr == "") or ran.stdout.starts_with("0 screened") =>
         expect Peers.batches.is_empty()
       137 | 143 => expect_whole_marks(ran.stdout, :stopped, screened_count(ran.stdout))
       else => {

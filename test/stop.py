@@ -27,12 +27,17 @@ def finish(run):
         run.kill()
 
 
-def stop_while_it_reads_a_list(arguments):
+def is_whole(printed):
+    totals = printed.splitlines()[-1] if printed.endswith("\n") else ""
+    return " screened, " in totals or totals.startswith('{"event":"summary"')
+
+
+def stop_while_it_waits_for_a_pipe(arguments, stop):
     run = start(arguments)
     with open("pipe", "w"):  # This waits until the program has opened it too.
-        run.terminate()
-        ending = finish(run)
-    assert ending == (3, ""), (arguments, ending)
+        run.send_signal(stop)
+        code, printed = finish(run)
+    assert code == (-stop if is_whole(printed) else 3), (arguments, code, printed)
 
 
 def stop_twice_while_nobody_reads(stop):
@@ -59,5 +64,6 @@ write("feed", (f"acme-{number}.com" for number in range(20_000)))
 
 for stop in STOPS:
     stop_twice_while_nobody_reads(stop)
-for arguments in ["pipe feed", "marks feed --words pipe", "marks feed --proxies pipe --json"]:
-    stop_while_it_reads_a_list(arguments)
+    for inputs in ["pipe feed", "marks pipe", "marks feed --words pipe", "marks feed --proxies pipe"]:
+        stop_while_it_waits_for_a_pipe(inputs, stop)
+        stop_while_it_waits_for_a_pipe(f"{inputs} --json", stop)
