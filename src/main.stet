@@ -56,11 +56,12 @@ Screen is cli.Cli {
 
 Invent is cli.Cli { marks as "MARKS" }
 
-table Exit    | code: u8 {
-  complete    | 0
-  incomplete  | 1
-  bad_input   | 2
-  lost_output | 3
+table Exit    | code: u8 | has_whole_output: Bool {
+  complete    | 0        | true
+  incomplete  | 1        | true
+  broken_feed | 2        | true
+  bad_input   | 2        | false
+  lost_output | 3        | false
 }
 
 data Failure { exit: Exit, message: Text }
@@ -129,7 +130,10 @@ fn screen_feed(options: Screen, watchlist: Watchlist) -> Exit {
       write_report(has_words)
     }
 
-    if feed_error is some(e) { fail bad_input("the feed broke off: {e}") }
+    if feed_error is some(e) {
+      fail Failure { exit: :broken_feed, message: "the feed broke off: {e}" }
+    }
+
     if tally.malformed > 0 or tally.failed_lookups > 0 { :incomplete } else { :complete }
   }
 }
@@ -146,27 +150,25 @@ fn invent(options: Invent) -> Exit {
   :complete
 }
 
-fn run(command: Command) -> u8 {
-  exit = {
+fn run(command: Command) -> Exit {
+  {
     match command {
       :screen(options) => screen(options)
       :invent(options) => invent(options)
     }
   } catch failure {
-    return io.report(failure.exit.code, "lookalike: {system.unquoted_line(failure.message)}")
+    _ = io.report(failure.exit.code, "lookalike: {system.unquoted_line(failure.message)}")
+    failure.exit
   }
-
-  exit.code
 }
 
 fn main() -> u8 {
   command = cli.read<Command>("lookalike") catch e { return cli.report(e) }
-  (exit_code, received) = stopping.until_stopped(() => run(command))
+  (exit, received) = stopping.until_stopped(() => run(command))
+  signal = received else return exit.code
 
   // Exiting with the signal would pass for a stop that wrote its report.
-  if received is some(signal) and exit_code != Exit.lost_output.code {
-    Signals.exit_with_signal(signal)
-  }
-
-  exit_code
+  if not exit.has_whole_output { return Exit.lost_output.code }
+  Signals.exit_with_signal(signal)
+  exit.code
 }
