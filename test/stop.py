@@ -1,7 +1,10 @@
 #!/usr/bin/env python3
 """Stops the built program where a simulation can't: with real pipes, and while it's busy."""
 import os
+import random
+import select
 import signal
+import string
 import subprocess
 import time
 
@@ -53,6 +56,19 @@ def stop_twice_while_nobody_reads(stop):
         run.kill()
 
 
+def stop_while_it_screens(names):
+    write("busy", [*(f"acme-{number}.com" for number in range(11_000)), *names])
+    run = start("universities busy --proxies pipe")
+    write("pipe", [])  # This waits until the marks have been read.
+    time.sleep(2)
+    run.terminate()
+    has_begun = select.select([run.stdout], [], [], 5)[0]
+    if not has_begun:
+        run.kill()
+    code, printed = finish(run)
+    assert has_begun and code == -signal.SIGTERM and is_whole(printed), (names[0], code)
+
+
 # The program would inherit a signal that's ignored here, as under nohup.
 STOPS = [signal.SIGINT, signal.SIGTERM, signal.SIGHUP]
 for stop in STOPS:
@@ -67,3 +83,9 @@ for stop in STOPS:
     for inputs in ["pipe feed", "marks pipe", "marks feed --words pipe", "marks feed --proxies pipe"]:
         stop_while_it_waits_for_a_pipe(inputs, stop)
         stop_while_it_waits_for_a_pipe(f"{inputs} --json", stop)
+
+# A name that has the word which these share is compared with every one of them.
+rng = random.Random(1)
+places = ["".join(rng.choices(string.ascii_lowercase, k=8)) for _ in range(10_000)]
+write("universities", ["mark,owner", "Acme,Acme Ltd", *(f"University of {place},Owner" for place in places)])
+stop_while_it_screens([f"university-{number}.com" for number in range(20_000)])
