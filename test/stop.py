@@ -2,6 +2,7 @@
 """Stops the built program where a simulation can't: with real pipes, and while it's busy."""
 import os
 import random
+import re
 import select
 import signal
 import string
@@ -21,10 +22,10 @@ def start(arguments):
     return subprocess.Popen(command, stdout=subprocess.PIPE, text=True)
 
 
-def finish(run):
+def finish(run, seconds=20):
     """Returns the exit code and the rest of the output."""
     try:
-        printed, _ = run.communicate(timeout=20)
+        printed, _ = run.communicate(timeout=seconds)
         return run.returncode, printed
     finally:
         run.kill()
@@ -57,7 +58,7 @@ def stop_twice_while_nobody_reads(stop):
 
 
 def stop_while_it_screens(names):
-    write("busy", [*(f"acme-{number}.com" for number in range(11_000)), *names])
+    write("busy", names)
     run = start("universities busy --proxies pipe")
     write("pipe", [])  # This waits until the marks have been read.
     time.sleep(2)
@@ -66,7 +67,24 @@ def stop_while_it_screens(names):
     if not has_begun:
         run.kill()
     code, printed = finish(run)
-    assert has_begun and code == -signal.SIGTERM and is_whole(printed), (names[0], code)
+    assert has_begun and code == -signal.SIGTERM and is_whole(printed), (names[-1], code)
+
+    # The report is that of a feed which ends where the screening did.
+    screened, close, filed, owned, dropped = map(int, re.findall(r"\d+", printed.splitlines()[-1]))
+    expected = {name for name in names[:screened] if name.startswith("acme")}
+    reported = re.findall(r"^  (\S+): ", printed, re.MULTILINE)
+    assert (close, filed, dropped) == (len(expected), len(reported), 0), names[-1]
+    assert len(expected - set(reported)) == owned == close - filed, names[-1]
+
+
+def stop_while_the_made_up_service_screens(names):
+    write("busy", [*names, "acne.com"])
+    run = start("universities busy --json --batch 5000 --backlog 0")
+    run.stdout.readline()  # The last name is dropped, and the others are about to be looked up.
+    time.sleep(1.5)
+    run.terminate()
+    code, printed = finish(run, 5)
+    assert code == -signal.SIGTERM and is_whole(printed), code
 
 
 # The program would inherit a signal that's ignored here, as under nohup.
@@ -88,4 +106,13 @@ for stop in STOPS:
 rng = random.Random(1)
 places = ["".join(rng.choices(string.ascii_lowercase, k=8)) for _ in range(10_000)]
 write("universities", ["mark,owner", "Acme,Acme Ltd", *(f"University of {place},Owner" for place in places)])
-stop_while_it_screens([f"university-{number}.com" for number in range(20_000)])
+
+# After these, the feed is read in the largest pieces.
+quick = [f"acme-{number}.com" for number in range(11_000)]
+slow = [f"university-{number}.com" for number in range(20_000)]
+long_labels = ("x" * 63 + ".") * 2
+stop_while_it_screens(quick + slow)
+stop_while_it_screens(quick + [f"{long_labels}{name}" for name in slow])
+stop_while_it_screens(quick + [name if at % 200 < 100 else f"acme-x{at}.com" for at, name in enumerate(slow)])
+unrelated = [name.replace("acme", "shop") for name in quick]
+stop_while_the_made_up_service_screens(unrelated + [f"acme-{name}" for name in slow[:600]])
