@@ -8,30 +8,29 @@ import ./matches { contains_whole }
 import ./suspects { Suspect }
 import ./watchlist { Watchlist }
 
-// Lookups only make progress between jobs, so each is kept short.
+// Handing a job to a core has a cost, so each has several lines.
 const lines_per_job = 64
 
 const byte_order_mark = "\u{feff}"
 
 pub type Intake { feed: io.Reader, line_number: Int = 0 }
 
-type Verdict = no_name | malformed(Problem) | unrelated | close(Suspect)
+type Verdict = stopped | no_name | malformed(Problem) | unrelated | close(Suspect)
 
 pub fn Intake.new(take feed: io.Reader) -> Intake { Intake { feed } }
 
 // Waits for a line, and screens it along with any others that have arrived. Returns none at the
-// end.
+// end. A cancel leaves out the lines from the first that it kept from being screened.
 pub fn Intake.screen_next(edit self, watchlist: Watchlist) -> Screened? {
   var lines: List<List<u8>> = [try @feed.read_line()]
   while @feed.buffered().has('\n') and @feed.read_line() is some(line) { lines.push(line) }
 
-  // This outlasts a stop, since these lines can't be read again.
-  verdicts = tasks.uncanceled(forever, () => screen_lines(lines, watchlist))
-
+  verdicts = screen_lines(lines, watchlist)
   var screened = Screened {}
   for verdict in take verdicts {
     @line_number += 1
     match take verdict {
+      :stopped => break
       :no_name => {}
       :malformed(problem) => {
         screened.malformed += 1
@@ -50,7 +49,12 @@ pub fn Intake.screen_next(edit self, watchlist: Watchlist) -> Screened? {
 
 fn screen_lines(lines: [List<u8>], watchlist: Watchlist) -> List<Verdict> {
   jobs = lines.chunks(lines_per_job).list()
-  cores.map(jobs, job => job.map(line => screen_line(line, watchlist))).flatten()
+  cores
+    .map(jobs, job => job.map(line => {
+      // One line can take a good part of a second, so a cancel can't wait for the end of the job.
+      if tasks.yield_now() { screen_line(line, watchlist) } else { Verdict.stopped }
+    }))
+    .flatten()
 }
 
 fn screen_line(line: [u8], watchlist: Watchlist) -> Verdict {

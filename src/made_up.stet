@@ -89,17 +89,23 @@ pub fn MadeUpRegistry.new(watchlist: Frozen<Watchlist>) -> MadeUpRegistry {
 pub MadeUpRegistry is Registry {
   fn look_up(self, names: [Text]) -> Registry.look_up {
     if tasks.sleep(lookup_time) is not :woke { return :unavailable("it was interrupted") }
-    :records(Map.of(names, each => (each, @registration(each)))) catch problem {
-      :refused("{problem.message}")
+    var records = Map<Text, Registration>()
+    for registered in names {
+      if not tasks.yield_now() { return :unavailable("it was interrupted") }
+      records[registered] = @registration(registered) catch problem {
+        return :refused("{problem.message}")
+      }
     }
+
+    :records(records)
   }
 }
 
 fn MadeUpRegistry.registration(self, registered: Str) -> Registration {
-  found = @watchlist.screen(Frozen.of(domains.parse(registered)))
+  domain = Frozen.of(domains.parse(registered))
   var rng = random.new(sha256.sha256(registered)[0])
   holder: Text? = match rng.below(5) {
-    0 if found.first() is some(first) => first.mark.owners[0]
+    0 if @watchlist.screen(domain).first() is some(first) => first.mark.owners[0]
     1 => none
     else => pick(edit rng, squatters)
   }
