@@ -680,6 +680,64 @@ test "a Thai mark's edits end at the spelling that's registered" with scenarios 
   )
 }
 
+test "a swap may move a letter that has lost its accent" with scenarios {
+  rows: [Str] = ["Pokémon,Nintendo"]
+  names = "pokmeon.com poekmon.com pkoemon.com opkmeon.com"
+  expect_made_up_report(rows, names, """
+    Case 1: Pokémon, held by Quickflip LLC (1 name, 1 known to be in use)
+      pokmeon.com: scores 64, in use
+        at 4, swap "me" to "ém"
+        at 8, remove the ending ".com"
+
+    Case 2: Pokémon, holder not disclosed (2 names, 1 known to be in use)
+      poekmon.com: scores 64, in use
+        at 3, swap "ek" to "ké"
+        at 8, remove the ending ".com"
+      pkoemon.com: scores 64, not in use
+        at 2, swap "ko" to "ok"
+        at 4, replace the lookalike "e" with "é" (U+00E9)
+        at 8, remove the ending ".com"
+
+    4 screened, 3 close: 3 in cases, 0 held by the mark's owner, 0 dropped
+
+    """)
+}
+
+test "a swap may move a lookalike" with scenarios {
+  rows: [Str] = ["Google,Google LLC", "ING,ING Groep"]
+  names = "goo1ge.com g0o1ge.com nlg.com"
+  expect_made_up_report(rows, names, """
+    Case 2: Google, holder not disclosed (1 name, 1 known to be in use)
+      g0o1ge.com: scores 59, in use
+        at 2, replace the lookalike "0" with "o"
+        at 4, swap "1g" to "gl"
+        at 7, remove the ending ".com"
+
+    Case 1: Google, held by Parkside Domains (1 name, 0 known to be in use)
+      goo1ge.com: scores 64, not in use
+        at 4, swap "1g" to "gl"
+        at 7, remove the ending ".com"
+
+    3 screened, 2 close: 2 in cases, 0 held by the mark's owner, 0 dropped
+
+    """)
+}
+
+test "--json shows such a swap as one edit" with scenarios {
+  rows: [Str] = ["Citroën,Stellantis"]
+  names = "citreon.com"
+  printed = [
+    `{"event":"owned","name":"citreon.com","registered":"citreon.com",`
+      + `"mark":"Citroën","mark_letters":"citroën","score":64,`
+      + `"lookup":{"confirmed":{"holder":"stellantis","in_use":false}},`
+      + `"edits":[{"kind":"swapped","at":4,"from":"eo","to":"oë"},`
+      + `{"kind":"ending","at":7,"from":".com","to":""}]}`,
+    `{"event":"summary","screened":1,"malformed":0,"close":1,"filed":0,"owned":1,` + `"dropped":0}`,
+  ]
+
+  expect_made_up_report(rows, names, printed.join("\n") + "\n", "--json")
+}
+
 // As `expect_made_up_report`, with `words` for the list of words.
 fn expect_report_with_words(rows: [Str], words: Str, names: Str, options: Str, printed: Str) {
   run_as_written()
