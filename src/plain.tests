@@ -93,8 +93,14 @@ fn read(name: Str, mark: Str, cost: Int, limit: Int, has_begun: Bool, edit costs
     true,
     edit costs,
   )
-  if after(mark) != "" and name.strip_prefix("{first(after(mark))}{first(mark)}") is some(rest) {
-    read(rest, after(after(mark)), cost + 7, limit, true, edit costs)
+  if after(mark) != "" {
+    for (second, second_cost) in spellings(first(after(mark))) {
+      for (earlier, earlier_cost) in spellings(first(mark)) {
+        rest = name.strip_prefix("{second}{earlier}") else continue
+        swap_cost = 7 + second_cost + earlier_cost
+        read(rest, after(after(mark)), cost + swap_cost, limit, true, edit costs)
+      }
+    }
   }
 
   for (one, other) in lookalikes {
@@ -104,6 +110,18 @@ fn read(name: Str, mark: Str, cost: Int, limit: Int, has_begun: Bool, edit costs
       }
     }
   }
+}
+
+// Each single character that can stand for this letter, and what it costs.
+fn spellings(letter: Str) -> List<(Text, Int)> {
+  var found: List<(Text, Int)> = [(letter, 0)]
+  for (one, other) in lookalikes {
+    if one.char_count() > 1 { continue }
+    if one == letter { found.push((other, 1)) }
+    if other == letter { found.push((one, 1)) }
+  }
+
+  found
 }
 
 data Part { text: Text, is_mark: Bool, follows_gap: Bool }
