@@ -144,8 +144,7 @@ fn each_last_step(
   if name.is_empty() { return }
   (i, j) = (name.size - 1, mark.size - 1)
   if name_shapes[i] == mark_shapes[j] {
-    cost = if is_same_letter(name[i], mark[j]) { 0 } else { lookalike_cost }
-    offer(Step { kind: :lookalike, taken: 1, given: 1 }, cost)
+    offer(Step { kind: :lookalike, taken: 1, given: 1 }, disguise_cost(name[i], mark[j]))
   } else {
     offer(Step { kind: :wrong_letter, taken: 1, given: 1 }, typo_cost)
   }
@@ -165,9 +164,18 @@ fn each_last_step(
     offer(Step { kind: :lookalike, taken: 1, given: 2 }, cost)
   }
 
-  if i > 0 and j > 0 and name[i - 1] == mark[j] and name[i] == mark[j - 1] {
-    offer(Step { kind: :swapped, taken: 2, given: 2 }, swap_cost)
+  if i > 0
+      and j > 0
+      and name_shapes[i - 1] == mark_shapes[j]
+      and name_shapes[i] == mark_shapes[j - 1] {
+    disguises = disguise_cost(name[i - 1], mark[j]) + disguise_cost(name[i], mark[j - 1])
+    offer(Step { kind: :swapped, taken: 2, given: 2 }, swap_cost + disguises)
   }
+}
+
+// The two have the same shape.
+fn disguise_cost(seen: Char, meant: Char) -> Size {
+  if is_same_letter(seen, meant) { 0 } else { lookalike_cost }
 }
 
 fn Grid.at(self, row: Int, column: Int) -> Cell { @cells[row * @columns + column] }

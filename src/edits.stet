@@ -35,7 +35,10 @@ pub spec fn describes(kind: Kind, from: [Char], to: [Char]) -> Bool {
     :ending => to.size == 0 and (from.size == 0 or from[0] == '.')
     :separator => to.size == 0 and from.size == 1 and is_separator(from[0])
     :lookalike => look_alike(from, to)
-    :swapped => from.size == 2 and to.size == 2 and from[0] == to[1] and from[1] == to[0]
+    :swapped => from.size == 2
+      and to.size == 2
+      and look_alike(from[..1], to[1..])
+      and look_alike(from[1..], to[..1])
     :wrong_letter => from.size == 1 and to.size == 1 and not look_alike(from, to)
     :extra_letter => from.size == 1 and to.size == 0 and not is_separator(from[0])
     :missing_letter => from.size == 0 and to.size == 1
