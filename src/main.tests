@@ -22,6 +22,7 @@ shared type Service {
   times: List<Moment> = [],
   delay_ms: Int = 0,
   other_holders: Map<Text, Text> = Map(),
+  fixed_reply: Text? = none,
 
   // How the first requests go. None is a normal answer, and so is every one after these.
   troubles: List<Trouble?> = [],
@@ -39,6 +40,7 @@ Service is Peers {
       return FakeResponse { status: trouble.status, headers, delay_ms: @delay_ms }
     }
 
+    if @fixed_reply is some(body) { return FakeResponse { body } }
     records = Map.of(query["names"].reversed(), name => {
       holder = @other_holders.get(name)
         else if name.ends_with(".org") { "Acme Ltd" } else { "Mallory" }
@@ -181,6 +183,32 @@ test "a name is still reported when the service refuses or is down" with scenari
     ran = run_command("screen marks feed")
     expect ran.exit_code == 1 and ran.stdout.contains("acm3.test: scores 93, its lookup failed")
     expect ran.stderr.contains("a lookup failed: the service answered {status}")
+  })
+}
+
+test "a record that can't be read fails only its own name, and the run says so" with scenarios {
+  run_as_written()
+  with_tool(() => {
+    Peers.fixed_reply = `{"records":{"acme.com":{"holder":"Acme Ltd","in_use":true},"acme-a.com":`
+      + each(`{"holder":"X","in_use":null}`, `null`, `{"holder":"X"}`)
+      + `,"acme-b.com":{"holder":"Mallory","in_use":true},"unasked.com":null}}`
+    ran = run_command("screen marks", input: "acme.com\nacme-a.com\nacme-b.com\n")
+    expect ran.stdout == """
+      Case 2: Acme, held by Mallory (1 name, 1 known to be in use)
+        acme-b.com: has the whole mark, in use
+          at 5, remove the added "-b"
+          at 7, remove the ending ".com"
+
+      Case 1: Acme, holder not confirmed (1 name, 0 known to be in use)
+        acme-a.com: has the whole mark, its lookup failed
+          at 5, remove the added "-a"
+          at 7, remove the ending ".com"
+
+      3 screened, 3 close: 2 in cases, 1 held by the mark's owner, 0 dropped
+
+      """
+    expect ran.exit_code == 1 and Peers.batches.size == 1
+    expect ran.stderr == "lookalike: the service's record for acme-a.com can't be read\n"
   })
 }
 
