@@ -25,6 +25,50 @@ test "each name gets its own record, whatever order they come in" {
     == [held_by("Mallory", true), :unconfirmed(:no_record), held_by(none), held_by(none, true)]
 }
 
+table Shape      | json: Str                                   | is_readable: Bool {
+  plain          | `{"holder":"Mallory","in_use":true}`        | true
+  more_fields    | `{"holder":"Mallory","in_use":true,"age":1e999}` | true
+  null           | `null`                                      | false
+  text           | `"Mallory"`                                 | false
+  half_a_pair    | `"\ud83d"`                                  | false
+  list           | `["Mallory",true]`                          | false
+  empty          | `{}`                                        | false
+  null_use       | `{"holder":"Mallory","in_use":null}`        | false
+  text_use       | `{"holder":"Mallory","in_use":"yes"}`       | false
+  number_holder  | `{"holder":7,"in_use":true}`                | false
+  repeated_field | `{"holder":"A","holder":"B","in_use":true}` | false
+}
+
+type NameNumber = Int where 0 <= it <= 5
+
+test "whatever the other records are, a name's finding goes by its own, with no retry" (
+  records: List<(NameNumber, Shape)>,
+) {
+  members = records.map(((number, shape)) => "\"a.t{number}\":{shape.json}")
+  expected = List.filled_by(4, asked => {
+    own = records.filter(((number, _)) => number == asked)
+    if own.is_empty() { return Finding.unconfirmed(:no_record) }
+    if own.all(((_, shape)) => shape.is_readable) { return held_by("Mallory", true) }
+    Finding.unconfirmed(:lookup_failed)
+  })
+
+  reply = web.reply(200, `{"records":{` + members.join(",") + `}}`)
+  expect looked_up(["a.t0", "a.t1", "a.t2", "a.t3"], [reply, web.reply(403)]) == (expected, 1)
+}
+
+test "a record that's very deep, or that a repeat contradicts, fails only its own name" {
+  odd = each("[".repeat(50_000) + "]".repeat(50_000), `{"in_use":true},"b.test":{"in_use":false}`)
+  reply = web.reply(200, one_record.trim_suffix(`}}`) + `,"b.test":` + odd + `}}`)
+  expect looked_up(["a.test", "b.test"], [reply, web.reply(403)])
+    == ([held_by("Mallory", true), :unconfirmed(:lookup_failed)], 1)
+}
+
+test "a reply that isn't JSON, or has no object of records, is tried again" {
+  body = each(`{"records":{"a.test":}}`, `{}`, `[]`, `null`, `{"records":null}`, `{"records":[]}`)
+  expect looked_up(["a.test"], [web.reply(200, body), web.reply(200, one_record)])
+    == ([held_by("Mallory", true)], 2)
+}
+
 test "a passing failure is tried again" {
   failure = each(web.reply(503), web.reply(429), web.reply(200, "<html>"), web.SendResult.timed_out)
   expect looked_up(["a.test"], [failure, web.reply(200, one_record)])
