@@ -5,7 +5,7 @@ import system
 import tasks
 import unicode
 import ./findings { Finding, Gap, Registration }
-import ./registry { Registry }
+import ./registry { Record, Registry }
 
 const max_attempts = 5
 const first_retry_delay = 500ms
@@ -32,7 +32,7 @@ pub fn look_up(names: [Text]) -> List<Finding> {
   claim result.size == names.size
 
   // Each name gets its own record from the service's last answer, and is unconfirmed if there's
-  // none.
+  // none that can be read.
   claim last Registry.look_up(asked) returned answer and asked == names and match answer {
     :records(records) | :cut_short(:records(records)) => every at, name in names {
       reports(result[at], records.get(name))
@@ -41,25 +41,33 @@ pub fn look_up(names: [Text]) -> List<Finding> {
   }
 
   records = fetch_records(names) catch gap { return names.map(_ => Finding.unconfirmed(gap)) }
+  for name in names {
+    if records.get(name) is some(:unreadable) {
+      Log.line("lookalike: the service's record for {system.unquoted_line(name)} can't be read")
+    }
+  }
+
   names.map(name => finding_in(records, name))
 }
 
 // The finding says what the record does, except that a blank holder is an undisclosed one.
-spec fn reports(finding: Finding, record: Registration?) -> Bool {
-  given = record else return finding is :unconfirmed(:no_record)
+spec fn reports(finding: Finding, record: Record?) -> Bool {
+  sent = record else return finding is :unconfirmed(:no_record)
+  :readable(given) = sent else return finding is :unconfirmed(:lookup_failed)
   :confirmed(found) = finding else return false
   is_blank = given.holder is some(holder) and unicode.trim(holder).is_empty()
   found.in_use == given.in_use
     and if is_blank { found.holder is none } else { found.holder == given.holder }
 }
 
-fn finding_in(records: Map<Text, Registration>, name: Str) -> Finding {
-  record = records.get(name) else return :unconfirmed(:no_record)
+fn finding_in(records: Map<Text, Record>, name: Str) -> Finding {
+  sent = records.get(name) else return :unconfirmed(:no_record)
+  :readable(record) = sent else return :unconfirmed(:lookup_failed)
   is_blank = record.holder is some(holder) and unicode.trim(holder).is_empty()
   :confirmed(if is_blank { Registration { ..record, holder: none } } else { record })
 }
 
-fn fetch_records(names: [Text]) -> Map<Text, Registration> {
+fn fetch_records(names: [Text]) -> Map<Text, Record> {
   var retries = backoff.Backoff.new(max_attempts, first_retry_delay)
   loop {
     reason = match Registry.look_up(names) {

@@ -5,7 +5,7 @@ import tasks
 import ./domains { text_of }
 import ./findings { Registration }
 import ./marks { Mark }
-import ./registry { Registry }
+import ./registry { Record, Registry }
 import ./watchlist { Watchlist }
 
 const names_per_imitation = 50
@@ -89,10 +89,10 @@ pub fn MadeUpRegistry.new(watchlist: Frozen<Watchlist>) -> MadeUpRegistry {
 pub MadeUpRegistry is Registry {
   fn look_up(self, names: [Text]) -> Registry.look_up {
     if tasks.sleep(lookup_time) is not :woke { return :unavailable("it was interrupted") }
-    var records = Map<Text, Registration>()
+    var records = Map<Text, Record>()
     for registered in names {
       if not tasks.yield_now() { return :unavailable("it was interrupted") }
-      records[registered] = @registration(registered) catch problem {
+      records[registered] = :readable(@registration(registered)) catch problem {
         return :refused("{problem.message}")
       }
     }

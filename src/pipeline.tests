@@ -4,6 +4,7 @@ import system { FakeDisk }
 import ./desk { DeskState }
 import ./findings { Registration }
 import ./lookups { Pace, PerMinute }
+import ./registry { Record }
 import ./samples
 import ./vocabulary
 
@@ -51,8 +52,9 @@ SlowRegistry is Registry {
     reply = Server.receive(names)
     _ = tasks.sleep(Duration.from_ms(reply.delay))
     match reply.answer {
-      :records =>
-        :records(Map.of(names, name => (name, Registration { holder: name, in_use: true })))
+      :records => :records(
+        Map.of(names, name => (name, Record.readable(Registration { holder: name, in_use: true })))
+      )
       :slow_down(ms) => {
         Server.pause(Duration.from_ms(ms))
         :slow_down(Duration.from_ms(ms))

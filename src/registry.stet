@@ -6,11 +6,13 @@ import ./findings { Registration }
 const call_timeout = 20s
 const default_pause = 1s
 
+pub type Record = readable(Registration) | unreadable
+
 pub port Registry {
   // A name that the service doesn't know is left out of `records`. After `unavailable`, another
   // attempt may work, and after `refused` it won't.
   look_up(names: [Text]) within 30s
-    -> records(Map<Text, Registration>)
+    -> records(Map<Text, Record>)
       | slow_down(pause: Duration)
       | unavailable(reason: Text)
       | refused(reason: Text)
@@ -19,7 +21,7 @@ pub port Registry {
 pub type RemoteRegistry { api: web.Client }
 
 data Query is Json { names: List<Text> }
-data Reply is Json { records: Map<Text, Registration> }
+data Reply is Json { records: json.RawJson }
 
 // The client doesn't retry, because each attempt has to wait for its turn under the rate limit.
 pub fn RemoteRegistry.new(url: Url) -> RemoteRegistry {
@@ -50,7 +52,7 @@ fn read_response(response: web.Response) -> Registry.look_up {
   pause = response.retry_after(Clock.now())
   match response.status {
     200 if response.truncated => :unavailable("the reply is too long")
-    200 => :records(json.decode<Reply>(response.body).records) catch e {
+    200 => :records(read_records(response.body)) catch e {
       :unavailable("the reply can't be read: {e}")
     }
     429 => :slow_down(pause else default_pause)
@@ -58,4 +60,18 @@ fn read_response(response: web.Response) -> Registry.look_up {
     408 | 500..=599 => :unavailable("the service answered {response.status}")
     else => :refused("the service answered {response.status}")
   }
+}
+
+// Each record is read by itself, so that nothing in one can spoil another.
+fn read_records(body: [u8]) -> Map<Text, Record> {
+  lenient = json.Options { allow_duplicates: true, keep_deeper_raw: true }
+  listed = json.parse_with(json.decode<Reply>(body).records.text(), lenient)
+  var records = Map<Text, Record>()
+  for member in listed.root().entries() {
+    record = Record.readable(member.value.decode<Registration>()) catch _ { Record.unreadable }
+    is_contradicted = records.get(member.name) is some(earlier) and earlier != record
+    records[member.name] = if is_contradicted { :unreadable } else { record }
+  }
+
+  records
 }
