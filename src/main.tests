@@ -930,6 +930,75 @@ test "endings and inexact matches are never coincidences" with scenarios {
   )
 }
 
+test "a piece that imitates the mark keeps its name from being a coincidence" with scenarios {
+  rows: [Str] = ["ING,ING Groep"]
+  names = "lng-banking.com banking-1ng.com online-banking.com lngbanking.com"
+  words = "banking\nonline\n"
+  expect_report_with_words(
+    rows,
+    words,
+    names,
+    "",
+    """
+      Case 1: ING, held by J. Mallory (1 name, 1 known to be in use)
+        lng-banking.com: has the whole mark, in use
+          at 1, replace the lookalike "l" with "i"
+          at 4, remove the added "-banking"
+          at 12, remove the ending ".com"
+
+      Case 2: ING, held by Parkside Domains (1 name, 0 known to be in use)
+        banking-1ng.com: has the whole mark, not in use
+          at 1, remove the added "banking-"
+          at 9, replace the lookalike "1" with "i"
+          at 12, remove the ending ".com"
+
+      Case 3: ING, coincidences (2 names, 2 known to be in use)
+        online-banking.com: reads as online + banking, held by Parkside Domains, in use
+          at 1, remove the added "online-bank"
+          at 15, remove the ending ".com"
+        lngbanking.com: reads as lng + banking, held by J. Mallory, in use
+          at 1, remove the added "lngbank"
+          at 11, remove the ending ".com"
+
+      4 screened, 4 close: 4 in cases (2 only as coincidences), 0 held by the mark's owner, 0 dropped
+
+      """,
+  )
+}
+
+test "so does a piece that has added words of its own" with scenarios {
+  rows: [Str] = ["Apple,Apple Inc"]
+  names = "app1e-pineapple.com app1estore-pineapple.com pineapple-juice.com"
+  words = "pineapple\njuice\nstore\n"
+  expect_report_with_words(
+    rows,
+    words,
+    names,
+    "--backlog 0",
+    """
+      Case 1: Apple, held by Parkside Domains (1 name, 0 known to be in use)
+        app1e-pineapple.com: has the whole mark, not in use
+          at 4, replace the lookalike "1" with "l"
+          at 6, remove the added "-pineapple"
+          at 16, remove the ending ".com"
+
+      Case 2: Apple, held by J. Mallory (1 name, 0 known to be in use)
+        app1estore-pineapple.com: has the whole mark, not in use
+          at 1, remove the added "app1estore-pine"
+          at 21, remove the ending ".com"
+
+      Case 3: Apple, coincidences (1 name, 1 known to be in use)
+        pineapple-juice.com: reads as pineapple + juice, held by Parkside Domains, in use
+          at 1, remove the added "pine"
+          at 10, remove the added "-juice"
+          at 16, remove the ending ".com"
+
+      3 screened, 3 close: 3 in cases (1 only as coincidences), 0 held by the mark's owner, 0 dropped
+
+      """,
+  )
+}
+
 test "a list's words are reduced to their letters, and the longest part is shown first"
     with scenarios {
   rows: [Str] = ["GE,General Electric"]
