@@ -1,3 +1,4 @@
+import ./plain
 import ./samples { Slips, Word }
 
 fn score(name: Str, title: Str) -> Score? {
@@ -76,6 +77,30 @@ test "a mark that separators set off isn't a coincidence, whatever words it's al
   spread = word.map(letter => letter.text).join(gap)
   name = each("{mark}", "{spread}", "{mark}{gap}x{mark}x", "x{mark}x{gap}{spread}{gap}x")
   expect reads_as("{name}.test", mark, "{mark} x{mark}x {mark}x{mark}x x{mark}x{mark}x") is none
+}
+
+test "a name is a coincidence just if it reads as one, and no piece alone is an inexact match" (
+  word: Word,
+  slips: Slips,
+) {
+  mark = samples.spelled(word)
+  (host, gap) = ("xx{mark}xx", each("-", "."))
+  other = each("", "x") + samples.misspelled(word, slips).trim_suffix(".test")
+  stem = each("{other}{gap}{host}", "{host}{gap}{other}", "x{gap}{host}{other}")
+  is_imitated = stem.replace(".", "-").split('-').any(piece => {
+    not piece.is_empty() and plain.score("{piece}.test", mark) is some(score) and score < 100
+  })
+
+  reading = Stem(stem.char_list(), vocabulary.parse(host)).reading_without(mark.char_list())
+  expect reads_as("{stem}.test", mark, host)
+    == if is_imitated { none } else { reading.map(parts => parts.join(" + ")) }
+}
+
+test "a piece ends at any separator, and the name's ending isn't one of them" {
+  expect reads_as("app1e{each("-", "_", ".", "♥", "--")}pineapple.com", "Apple", "pineapple")
+    is none
+  expect reads_as("pineapple.app1e", "Apple", "pineapple") == "pineapple"
+  expect reads_as("ap-p1e-pineapple.com", "Apple", "pineapple") == "ap + p1e + pineapple"
 }
 
 test "making the edits by hand, from the right, gives the mark" (word: Word, slips: Slips) {
