@@ -128,13 +128,8 @@ pub fn compare(domain: Frozen<Domain>, mark: Frozen<Mark>) -> Match? {
   proof whole_mark_is_reached(domain.chars, searched, mark.letters)
   score = if has_run(letters, mark.letters) {
     whole_score
-  } else if inexact_score(best.cost, mark.letters.size) is some(inexact) {
-    inexact
-  } else if best.cost <= max_words_cost and has_run(spelled_out(letters), mark.letters) {
-    // A short mark allows few added words, but this name only differs in how it was typed.
-    weakest_score
   } else {
-    return none
+    try inexact_score(letters, mark.letters, best.cost)
   }
 
   Match { domain, mark, score, edits: of_steps(domain.chars, mark.letters, best.steps) }
@@ -149,7 +144,7 @@ pub fn judged(domain: Domain, take matches: List<Match>, vocabulary: Vocabulary)
   if vocabulary.is_empty() or not matches.any(may_be_coincidence) { return matches }
   stem = Stem(domain.chars[..domain.ending_at], vocabulary)
   for edit found in matches {
-    if may_be_coincidence(found) {
+    if may_be_coincidence(found) and not has_imitation(stem.chars, found.mark.letters) {
       found = Match { ..found, reads_as: stem.reading_without(found.mark.letters) }
     }
   }
@@ -168,6 +163,14 @@ fn may_be_coincidence(found: Match) -> Bool {
   found.score == whole_score
     and not found.mark.has_ending
     and end_in_ending(found.domain.value, found.mark.letters) is none
+}
+
+// One of the pieces between the separators would be an inexact match, as a name by itself.
+fn has_imitation(stem: [Char], mark: [Char]) -> Bool {
+  stem.split_where(is_separator).any(piece => {
+    not has_run(piece, mark)
+      and inexact_score(piece, mark, alignment.align(piece, piece.size, mark).cost) is not none
+  })
 }
 
 // Returns how much of the name to look for the mark in. A mark without an ending is only followed
@@ -253,11 +256,16 @@ fn has_same_letters(a: [Char], b: [Char]) -> Bool {
   true
 }
 
-fn inexact_score(cost: Size, letter_count: Int) -> Score? {
+// Scores letters that lack the whole mark, and that align with it at this cost.
+fn inexact_score(letters: [Char], mark: [Char], cost: Size) -> Score? {
   claim result != whole_score
 
-  limit = max_cost(letter_count)
-  if cost > limit { return none }
+  limit = max_cost(mark.size)
   strongest = whole_score - 1
-  strongest - (strongest - weakest_score) * cost / limit
+  if cost <= limit {
+    return strongest - (strongest - weakest_score) * cost / limit
+  }
+
+  // A short mark allows few added words, but this name only differs in how it was typed.
+  if cost <= max_words_cost and has_run(spelled_out(letters), mark) { weakest_score } else { none }
 }
