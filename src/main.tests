@@ -665,6 +665,55 @@ test "co is only part of the ending between a label and two letters" with scenar
     """)
 }
 
+test "labels between the mark and the ending are added words" with scenarios {
+  rows: [Str] = ["PayPal,PayPal Inc"]
+  names = "paypal.com.secure-login.xyz paypal-help.evil.com paypa1.evil.co.uk"
+  expect_made_up_report(rows, names, """
+    Case 1: PayPal, held by Quickflip LLC (1 name, 1 known to be in use)
+      paypal.com.secure-login.xyz: has the whole mark, in use
+        at 7, remove the added ".com.secure-login"
+        at 24, remove the ending ".xyz"
+
+    Case 2: PayPal, holder not disclosed (2 names, 1 known to be in use)
+      paypa1.evil.co.uk: scores 95, in use
+        at 6, replace the lookalike "1" with "l"
+        at 7, remove the added ".evil"
+        at 12, remove the ending ".co.uk"
+      paypal-help.evil.com: has the whole mark, not in use
+        at 7, remove the added "-help.evil"
+        at 17, remove the ending ".com"
+
+    3 screened, 3 close: 3 in cases, 0 held by the mark's owner, 0 dropped
+
+    """)
+}
+
+test "only the ending, or what the mark leaves of it, is called the ending" with scenarios {
+  rows: [Str] = ["Tesco,Tesco Stores Ltd", "Stays.com,Stays BV"]
+  names = "tes.co.uk tes.co.evil.xyz tesco.ne.jp"
+  printed = [
+    `{"event":"filed","case":1,"name":"tes.co.uk","registered":"tes.co.uk",`
+      + `"mark":"Tesco","mark_letters":"tesco","score":100,`
+      + `"lookup":{"confirmed":{"holder":"Quickflip LLC","in_use":false}},`
+      + `"edits":[{"kind":"separator","at":3,"from":".","to":""},`
+      + `{"kind":"ending","at":6,"from":".uk","to":""}]}`,
+    `{"event":"filed","case":2,"name":"tes.co.evil.xyz","registered":"tes.co.evil.xyz",`
+      + `"mark":"Tesco","mark_letters":"tesco","score":100,`
+      + `"lookup":{"confirmed":{"holder":"J. Mallory","in_use":false}},`
+      + `"edits":[{"kind":"separator","at":3,"from":".","to":""},`
+      + `{"kind":"added_words","at":6,"from":".evil","to":""},`
+      + `{"kind":"ending","at":11,"from":".xyz","to":""}]}`,
+    `{"event":"filed","case":3,"name":"tesco.ne.jp","registered":"tesco.ne.jp",`
+      + `"mark":"Tesco","mark_letters":"tesco","score":100,`
+      + `"lookup":{"confirmed":{"holder":"Parkside Domains","in_use":true}},`
+      + `"edits":[{"kind":"added_words","at":5,"from":".ne","to":""},`
+      + `{"kind":"ending","at":8,"from":".jp","to":""}]}`,
+    `{"event":"summary","screened":3,"malformed":0,"close":3,"filed":3,"owned":0,` + `"dropped":0}`,
+  ]
+
+  expect_made_up_report(rows, names, printed.join("\n") + "\n", "--json")
+}
+
 test "a mark's accented letter isn't taken for a separator" with scenarios {
   rows: [Str] = ["Café,Café SA"]
   names = "café.test my-café.test ca-fé.test"
