@@ -32,9 +32,9 @@ pub spec fn reaches(name: [Char], end: Int, mark: [Char], size: Int) -> Bool {
 }
 
 // Looks for the mark in the first `searched` characters. The steps cover all of the name.
-pub fn align(name: [Char], searched: Size, mark: [Char]) -> Alignment {
-  require searched <= name.size
-  claim are_true_steps(name, mark, 0, 0, result.steps)
+pub fn align(name: [Char], ending_at: Size, searched: Size, mark: [Char]) -> Alignment {
+  require ending_at <= name.size and searched <= name.size and mark.size > 0
+  claim are_true_steps(name, ending_at, mark, 0, 0, result.steps)
   claim swap_cost * result.steps.count(step => is_typo(step.kind)) <= result.cost
   claim every end in 0..searched + 1 {
     if reaches(name, end, mark, mark.size) { result.cost <= max_words_cost }
@@ -44,15 +44,15 @@ pub fn align(name: [Char], searched: Size, mark: [Char]) -> Alignment {
   costs = List.filled_by(searched + 1, end => grid.at(end, mark.size).cost + cost_after(name, end))
 
   end = costs.find_min_by(cost => cost) else panic("a mark can end somewhere")
-  ending_at = end + (name[end..].find('.') else name.size - end)
+  rest_at = end + (name[end..].find('.') else name.size - end)
 
   steps = grid.steps_to(end, mark.size)
   after = [
-    Step { kind: :added_words, taken: ending_at - end, given: 0 },
-    Step { kind: :ending, taken: name.size - ending_at, given: 0 },
+    Step { kind: :added_words, taken: rest_at - end, given: 0 },
+    Step { kind: :ending, taken: name.size - rest_at, given: 0 },
   ]
 
-  proof true_steps_join(name, mark, 0, 0, steps, after)
+  proof true_steps_join(name, ending_at, mark, 0, 0, steps, after)
   Alignment { cost: costs[end], steps: steps + after }
 }
 
@@ -187,7 +187,7 @@ fn Grid.extended(self, row: Int, column: Int, step: Step, cost: Size) -> Cell {
 
 fn Grid.steps_to(self, last_row: Int, last_column: Int) -> List<Step> {
   proved require @is_sound() and 0 <= last_row <= @name.size and 0 <= last_column < @columns
-  claim are_true_steps(@name, @mark, 0, 0, result)
+  claim every ending_at: Int { are_true_steps(@name, ending_at, @mark, 0, 0, result) }
   claim result.sum(step => step.taken) == last_row and result.sum(step => step.given) == last_column
   claim if @cells.get(last_row * @columns + last_column) is some(last) {
     swap_cost * result.count(step => is_typo(step.kind)) <= last.cost
@@ -198,7 +198,10 @@ fn Grid.steps_to(self, last_row: Int, last_column: Int) -> List<Step> {
     invariant 0 <= row <= last_row and 0 <= column <= last_column
     invariant row + steps.sum(step => step.taken) == last_row
       and column + steps.sum(step => step.given) == last_column
-    invariant are_true_steps(@name, @mark, row, column, steps.reversed())
+    invariant every ending_at: Int {
+      are_true_steps(@name, ending_at, @mark, row, column, steps.reversed())
+    }
+
     invariant if @cells.get(last_row * @columns + last_column) is some(last) {
       @cells.get(row * @columns + column) is some(cell)
         and cell.cost + swap_cost * steps.count(step => is_typo(step.kind)) <= last.cost

@@ -3,7 +3,7 @@ import ./domains
 // Returns the cost, and each edit's kind, position and letters.
 fn explained(name: Str, mark: Str) -> (Int, Text) {
   domain = domains.parse(name)
-  found = align(domain.chars, domain.ending_at, mark.char_list())
+  found = align(domain.chars, domain.ending_at, domain.ending_at, mark.char_list())
   changes = edits.of_steps(domain.chars, mark.char_list(), found.steps).map(change => {
     "{change.kind.name} {change.at} {domains.text_of(change.from)}>{domains.text_of(change.to)}"
   })

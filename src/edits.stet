@@ -31,8 +31,7 @@ pub spec fn edited(name: [Char], edits: [Edit]) -> [Char]? {
 // What each kind says about the characters that it replaces.
 pub spec fn describes(kind: Kind, from: [Char], to: [Char]) -> Bool {
   match kind {
-    :added_words => to.size == 0
-    :ending => to.size == 0 and (from.size == 0 or from[0] == '.')
+    :added_words | :ending => to.size == 0
     :separator => to.size == 0 and from.size == 1 and is_separator(from[0])
     :lookalike => look_alike(from, to)
     :swapped => from.size == 2
@@ -45,34 +44,45 @@ pub spec fn describes(kind: Kind, from: [Char], to: [Char]) -> Bool {
   }
 }
 
-// Added words are never inside the mark, and an ending is all that's left after it.
-pub spec fn is_in_place(kind: Kind, spelled: Int, mark_size: Int, ends_name: Bool) -> Bool {
+// Added words are never inside the mark. After it, one edit takes all that comes before the name's
+// ending, and another takes the rest. This one lies from `at` to `end`, after `spelled` letters.
+pub spec fn is_in_place(
+  name: [Char],
+  ending_at: Int,
+  mark: [Char],
+  kind: Kind,
+  at: Int,
+  end: Int,
+  spelled: Int,
+) -> Bool {
   match kind {
-    :added_words => spelled == 0 or spelled == mark_size
-    :ending => spelled == mark_size and ends_name
-    else => true
+    :added_words => spelled == 0 or (spelled == mark.size and end == max(at, ending_at))
+    :ending => spelled == mark.size and ending_at <= at and end == name.size
+    else => spelled < mark.size
   }
 }
 
 // Each edit's kind is true of it.
-pub spec fn are_true_edits(name: [Char], mark: [Char], edits: [Edit]) -> Bool {
+pub spec fn are_true_edits(name: [Char], ending_at: Int, mark: [Char], edits: [Edit]) -> Bool {
   every index, change in edits {
     spelled = change.at + edits[..index].sum(each => each.to.size - each.from.size)
+    end = change.at + change.from.size
     describes(change.kind, change.from, change.to)
-      and is_in_place(change.kind, spelled, mark.size, change.at + change.from.size == name.size)
+      and is_in_place(name, ending_at, mark, change.kind, change.at, end, spelled)
   }
 }
 
-// The same of a step that starts after `at` characters of the name and `spelled` of the mark.
+// The step starts after `at` characters of the name and `spelled` of the mark, and its kind is true
+// of those that it pairs.
 pub spec fn is_true_step(name: [Char], mark: [Char], at: Int, spelled: Int, step: Step) -> Bool {
   0 <= at <= name.size - step.taken
     and 0 <= spelled <= mark.size - step.given
     and describes(step.kind, name[at..at + step.taken], mark[spelled..spelled + step.given])
-    and is_in_place(step.kind, spelled, mark.size, at + step.taken == name.size)
 }
 
 pub spec fn are_true_steps(
   name: [Char],
+  ending_at: Int,
   mark: [Char],
   at: Int,
   spelled: Int,
@@ -80,7 +90,8 @@ pub spec fn are_true_steps(
 ) -> Bool {
   first = steps.first() else return true
   is_true_step(name, mark, at, spelled, first)
-    and are_true_steps(name, mark, at + first.taken, spelled + first.given, steps[1..])
+    and is_in_place(name, ending_at, mark, first.kind, at, at + first.taken, spelled)
+    and are_true_steps(name, ending_at, mark, at + first.taken, spelled + first.given, steps[1..])
 }
 
 pub spec fn is_typo(kind: Kind) -> Bool {
@@ -94,7 +105,12 @@ pub fn of_steps(name: [Char], mark: [Char], steps: [Step]) -> List<Edit> {
   require steps.sum(step => step.given) == mark.size
   claim edited(name, result) == mark
   claim every change in result { change.from != change.to }
-  claim if are_true_steps(name, mark, 0, 0, steps) { are_true_edits(name, mark, result) }
+  claim every ending_at: Int {
+    if are_true_steps(name, ending_at, mark, 0, 0, steps) {
+      are_true_edits(name, ending_at, mark, result)
+    }
+  }
+
   claim result.count(change => is_typo(change.kind)) <= steps.count(step => is_typo(step.kind))
 
   var edits = List<Edit>(), at: Size = 0, spelled: Size = 0
@@ -103,8 +119,11 @@ pub fn of_steps(name: [Char], mark: [Char], steps: [Step]) -> List<Edit> {
     invariant spelled == steps[..index].sum(each => each.given) and spelled <= mark.size
     invariant edited(name[..at], edits) == mark[..spelled]
     invariant spelled == at + edits.sum(each => each.to.size - each.from.size)
-    invariant if are_true_steps(name, mark, 0, 0, steps) {
-      are_true_edits(name, mark, edits) and are_true_steps(name, mark, at, spelled, steps[index..])
+    invariant every ending_at: Int {
+      if are_true_steps(name, ending_at, mark, 0, 0, steps) {
+        are_true_edits(name, ending_at, mark, edits)
+          and are_true_steps(name, ending_at, mark, at, spelled, steps[index..])
+      }
     }
 
     invariant edits.count(change => is_typo(change.kind))

@@ -28,7 +28,7 @@ pub type Match {
   claim edited(@domain.chars, @edits) == @mark.letters
 
   // Each is of the kind that it says, and there are no more typos than the mark's size allows.
-  claim are_true_edits(@domain.chars, @mark.letters, @edits)
+  claim are_true_edits(@domain.chars, @domain.ending_at, @mark.letters, @edits)
   claim @edits.count(change => is_typo(change.kind))
     <= if @score == whole_score { 0 } else { typos_allowed(@mark.letters.size) }
 
@@ -123,7 +123,7 @@ pub fn compare(domain: Frozen<Domain>, mark: Frozen<Mark>) -> Match? {
   claim if result is some(found) { found.domain == domain and found.mark == mark }
 
   searched = searched_size(domain.value, mark.value)
-  best = alignment.align(domain.chars, searched, mark.letters)
+  best = alignment.align(domain.chars, domain.ending_at, searched, mark.letters)
   letters = without_separators(domain.chars[..searched])
   proof whole_mark_is_reached(domain.chars, searched, mark.letters)
   score = if has_run(letters, mark.letters) {
@@ -169,7 +169,8 @@ fn may_be_coincidence(found: Match) -> Bool {
 fn has_imitation(stem: [Char], mark: [Char]) -> Bool {
   stem.split_where(is_separator).any(piece => {
     not has_run(piece, mark)
-      and inexact_score(piece, mark, alignment.align(piece, piece.size, mark).cost) is not none
+      and inexact_score(piece, mark, alignment.align(piece, piece.size, piece.size, mark).cost)
+        is not none
   })
 }
 

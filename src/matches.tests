@@ -29,6 +29,19 @@ test "a mark that's whole before the ending is explained there, though it runs i
   expect found?.edits.map(change => domains.text_of(change.from)) == ["my", ".tes.co"]
 }
 
+test "what follows a mark is added words up to the name's ending, and the ending from there" {
+  (title, start) = each(("Acme", "acme"), ("Acme", "my.acm3"), ("Acme.co", "acme.co"))
+  rest = each("", "m", "-", "-shop") + each("", ".com", ".evil.co") + each(".uk", ".xyz")
+  found = compare(samples.domain(start + rest), samples.mark_list([title])[0])
+    else panic("the name is close")
+
+  cut = max(plain.stem_of(start + rest).size - start.size, 0)
+  expected = [("added_words", rest[..cut]), ("ending", rest[cut..])]
+  after = found.edits.filter(change => change.at >= start.size)
+  expect after.map(change => "{change.kind.name} {domains.text_of(change.from)}")
+    == expected.filter(((_, text)) => text != "").map(((kind, text)) => "{kind} {text}")
+}
+
 test "lookalikes beat swaps, which beat other typos, and added words weaken each" {
   expect score("n0rthwind.test", "Northwind") == 96
   expect score("n0rthwind-login.test", "Northwind") == 92

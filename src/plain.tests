@@ -15,7 +15,7 @@ const limits: List<Int> = [0, 1, 1, 3, 8, 9, 11, 11, 13, 13, 13, 20]
 const second_levels: List<Text> = ["co", "com", "net", "org", "gov", "edu", "ac"]
 
 // Returns the name without its ending.
-fn stem_of(name: Str) -> Text {
+pub fn stem_of(name: Str) -> Text {
   labels = name.split('.').list()
   last = labels[labels.size - 1]
   has_two = labels.size >= 3

@@ -6,6 +6,8 @@ spec fn Grid.is_sound_cell(self, row: Int, column: Int, cell: Cell) -> Bool {
   step = cell.step
   if row == 0 and column == 0 { return true }
   is_true_step(@name, @mark, row - step.taken, column - step.given, step)
+    and step.kind is not :ending
+    and (step.kind is :added_words) == (column == 0)
     and @cells.get((row - step.taken) * @columns + column - step.given) is some(previous)
     and previous.cost + swap_cost * Int(is_typo(step.kind)) <= cell.cost
 }
@@ -31,23 +33,25 @@ spec fn Grid.is_sound(self) -> Bool {
 
 proof fn true_steps_join(
   name: [Char],
+  ending_at: Int,
   mark: [Char],
   at: Int,
   spelled: Int,
   first: [Step],
   then: [Step],
 ) {
-  require are_true_steps(name, mark, at, spelled, first)
+  require are_true_steps(name, ending_at, mark, at, spelled, first)
   require are_true_steps(
     name,
+    ending_at,
     mark,
     at + first.sum(step => step.taken),
     spelled + first.sum(step => step.given),
     then,
   )
-  claim are_true_steps(name, mark, at, spelled, first + then)
+  claim are_true_steps(name, ending_at, mark, at, spelled, first + then)
 
   if first.first() is some(step) {
-    true_steps_join(name, mark, at + step.taken, spelled + step.given, first[1..], then)
+    true_steps_join(name, ending_at, mark, at + step.taken, spelled + step.given, first[1..], then)
   }
 }
