@@ -43,8 +43,9 @@ pub fn align(name: [Char], ending_at: Size, searched: Size, mark: [Char]) -> Ali
   grid = Grid.of(name, searched, mark)
   costs = List.filled_by(searched + 1, end => grid.at(end, mark.size).cost + cost_after(name, end))
 
-  end = costs.find_min_by(cost => cost) else panic("a mark can end somewhere")
-  rest_at = end + (name[end..].find('.') else name.size - end)
+  cheapest = costs.find_min_by(cost => cost) else panic("a mark can end somewhere")
+  end = grid.end_of_mark(cheapest)
+  rest_at = max(end, ending_at)
 
   steps = grid.steps_to(end, mark.size)
   after = [
@@ -53,7 +54,7 @@ pub fn align(name: [Char], ending_at: Size, searched: Size, mark: [Char]) -> Ali
   ]
 
   proof true_steps_join(name, ending_at, mark, 0, 0, steps, after)
-  Alignment { cost: costs[end], steps: steps + after }
+  Alignment { cost: costs[cheapest], steps: steps + after }
 }
 
 fn cost_before(name: [Char], start: Int) -> Size {
@@ -185,8 +186,21 @@ fn Grid.extended(self, row: Int, column: Int, step: Step, cost: Size) -> Cell {
   Cell { cost: @at(row - step.taken, column - step.given).cost + cost, step }
 }
 
+// The cheapest alignment can take in separators after the mark, as in acme-.com. This leaves them
+// out of it, to be removed as added words.
+fn Grid.end_of_mark(self, last_row: Int) -> Int {
+  proved require @is_sound() and 0 <= last_row <= @name.size and @mark.size > 0
+  claim 0 <= result <= last_row and @at(result, @mark.size).step.given > 0
+  claim @at(result, @mark.size).cost <= @at(last_row, @mark.size).cost
+
+  var row = last_row
+  while @at(row, @columns - 1).step.given == 0 { row -= 1 }
+  row
+}
+
 fn Grid.steps_to(self, last_row: Int, last_column: Int) -> List<Step> {
   proved require @is_sound() and 0 <= last_row <= @name.size and 0 <= last_column < @columns
+  proved require @at(last_row, last_column).step.given > 0
   claim every ending_at: Int { are_true_steps(@name, ending_at, @mark, 0, 0, result) }
   claim result.sum(step => step.taken) == last_row and result.sum(step => step.given) == last_column
   claim if @cells.get(last_row * @columns + last_column) is some(last) {
@@ -196,6 +210,7 @@ fn Grid.steps_to(self, last_row: Int, last_column: Int) -> List<Step> {
   var steps = List<Step>(), row = last_row, column = last_column
   while row > 0 or column > 0 {
     invariant 0 <= row <= last_row and 0 <= column <= last_column
+    invariant column < last_column or row == last_row
     invariant row + steps.sum(step => step.taken) == last_row
       and column + steps.sum(step => step.given) == last_column
     invariant every ending_at: Int {

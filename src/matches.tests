@@ -26,7 +26,7 @@ test "only an exact mark runs into the ending" {
 
 test "a mark that's whole before the ending is explained there, though it runs into it too" {
   found = compare(samples.domain("mytesco.tes.co"), samples.mark_list(["Tesco"])[0])
-  expect found?.edits.map(change => domains.text_of(change.from)) == ["my", ".tes.co"]
+  expect found?.edits.map(change => domains.text_of(change.from)) == ["my", ".tes", ".co"]
 }
 
 test "what follows a mark is added words up to the name's ending, and the ending from there" {
