@@ -105,14 +105,17 @@ for stop in STOPS:
 # A name that has the word which these share is compared with every one of them.
 rng = random.Random(1)
 places = ["".join(rng.choices(string.ascii_lowercase, k=8)) for _ in range(10_000)]
-write("universities", ["mark,owner", "Acme,Acme Ltd", *(f"University of {place},Owner" for place in places)])
+rows = [f"University of {place},Owner" for place in places]
+write("universities", ["mark,owner", "Acme,Acme Ltd", *rows])
 
 # After these, the feed is read in the largest pieces.
 quick = [f"acme-{number}.com" for number in range(11_000)]
 slow = [f"university-{number}.com" for number in range(20_000)]
 long_labels = ("x" * 63 + ".") * 2
+mixed = [name if at % 200 < 100 else f"acme-x{at}.com" for at, name in enumerate(slow)]
 stop_while_it_screens(quick + slow)
 stop_while_it_screens(quick + [f"{long_labels}{name}" for name in slow])
-stop_while_it_screens(quick + [name if at % 200 < 100 else f"acme-x{at}.com" for at, name in enumerate(slow)])
+stop_while_it_screens(quick + mixed)
+
 unrelated = [name.replace("acme", "shop") for name in quick]
 stop_while_the_made_up_service_screens(unrelated + [f"acme-{name}" for name in slow[:600]])
