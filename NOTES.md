@@ -1,9 +1,10 @@
 # Notes
 
 ## Rules that must always hold
-1. The edits that come with a name turn exactly that name into the mark.
+1. The edits that come with a name turn exactly that name into the mark, and each is of the kind
+   that it says.
 2. A name that's confirmed as the mark owner's is never in a case about that mark.
-3. A name that has a whole mark, by coincidence or not, is never missed or dropped.
+3. A screened name that has a whole mark, by coincidence or not, is never missed or dropped.
 4. A name is only dropped when the backlog is full, and never while a weaker one is in it.
 5. No close match goes missing or is counted twice: it's in a case, the owner's, or dropped.
 6. The lookup service is never asked faster than its limit allows.
@@ -11,8 +12,11 @@
    of one in the backlog. This is about room in the backlog and in each lookup, and not about time.
 8. A mark that separators set off from the rest of the name is never a coincidence, whatever the list
    of words holds. Nor is an inexact match, or a mark that has an ending or runs into the name's.
+   Nor is a name that has a piece which, by itself, would be an inexact match for that mark.
 9. No case, and no line in one, says that a name is held by a stand-in.
 10. The list of proxies never changes which names are looked up or dropped.
+11. A stopped run prints its whole report or exits with 3, unless a second signal ends it.
+12. A record that can't be read affects no name but its own.
 
 ## Other rules
 - A mark is compared as its letters and digits in lower case, so the edits for Blue Finch end at
@@ -44,6 +48,10 @@
   first. README.md says what an ending is, and when a mark may run into it.
 - A mark of up to 3 letters allows no typo, one of up to 10 allows one, and a longer one allows two.
   A short mark also allows fewer lookalikes and added words.
+- Either character of a swap, or both, may be a lookalike of one letter. It's shown as one edit, and
+  scores as the swap and those lookalikes would on different letters.
+- A separator that trails the mark is added words, as in `acme-.com`. If a mark stops inside the
+  name's ending, all the rest is the ending, even in mid-label: `m` in `acme.com`, for Acme.co.
 - A whole mark scores 100, and other matches 50 to 99. A name waits with the score of its best match
   that isn't a coincidence. Of equally weak names, the newest is dropped.
 - A name is set aside if all its matches are coincidences, or if it has one and would be dropped. It
@@ -70,4 +78,13 @@
   was left out as the owner's.
 - A lookup is tried up to five times, but not again after a 4xx other than 408 or 429. A 429, or a
   503 with Retry-After, pauses all lookups.
+- A reply that isn't JSON, or has no `records` object, is tried again. That includes one which isn't
+  UTF-8, wherever the bad byte is. Records for names that weren't asked about are ignored.
+- A record can't be read unless it's an object whose `in_use` is true or false, and whose `holder` is
+  text, null or missing. Nor can it if the reply has another for that name which says otherwise.
+- SIGINT, SIGTERM and SIGHUP each stop a run, and its report then begins within a few seconds. It
+  covers the feed up to the first line that wasn't screened. A run that's stopped while it waits for
+  MARKS or a list has no report, and exits with 3.
+- Any of those is a second signal if it comes 200 ms or more after the first. One that comes sooner
+  is taken for the same stop, since `timeout` and a closing terminal send theirs twice.
 - The report counts the names that were dropped or are the owner's. Only `--json` lists them.

@@ -40,15 +40,19 @@ the backlog's size and the service's limits.
 - **The service** is at the address in `LOOKUP_URL`. It gets `POST /lookup` with
   `{"names":["acm3.test"]}`, and answers
   `{"records":{"acm3.test":{"holder":"Mallory","in_use":true}}}`. A holder may be null, and a name
-  that it doesn't know is left out.
+  that it doesn't know is left out. If a name's record can't be read, that name alone is filed as
+  "its lookup failed", with no retry, and standard error says which it was.
 - **The report** is printed when the feed and the lookups have ended, or at Ctrl-C or SIGTERM. Its
-  last line has the totals, so one without that line was cut off.
+  last line has the totals, so one without that line was cut off. A stop leaves out the names that
+  weren't yet screened, and waits for the report to be read, however long that takes. A second
+  signal ends the run at once.
 - **With `--json`,** a line's `event` is `filed`, `owned`, `dropped` or, at the end, `summary`.
   Positions there count Unicode code points from 0. With `--words`, an event about a coincidence
   ends with `reads_as`, and the summary with `coincidences`.
 
 It exits with 1 if a line was malformed or a lookup failed, 2 if an option or an input couldn't be
-used, and 3 if output was lost. A run that's stopped exits with its signal, unless output was lost.
+used, and 3 if output was lost. A run that's stopped exits with its signal if it printed its whole
+report, and otherwise with 3.
 
 On four cores, a million names took 9 s against 1,000 marks, and 32 s against 10,000. Nothing is
 saved between runs. A run keeps about 1 KB in memory for each name that's waiting or in a case, and
@@ -63,6 +67,11 @@ listed, but `applestore.com` isn't, since apple + store is as short as apples + 
 
 An inexact match is never a coincidence. Nor is a mark that has an ending, runs into the name's, or
 is set off by separators, as in `ge-page.com`.
+
+Nor is a name that also imitates the mark in one of its pieces. The name is split at its separators,
+before its ending, and if any piece would be an inexact match as a name by itself, the match is as it
+is without `--words`. So `lng-banking.com` gets an ordinary case for ING. This needs a separator:
+`lngbanking.com` is still a coincidence if `banking` is listed.
 
 A list that lacks a word can misjudge a name either way. Without `page`, `pagecount.com` isn't a
 coincidence. With `apples` and `tore` but not `store`, `applestore.com` is one.
@@ -101,6 +110,8 @@ are 10,000 phrases.
 ## Endings and spellings
 A name's ending is its last label. It's the last two if the last is two ASCII letters, the one
 before is `co`, `com`, `net`, `org`, `gov`, `edu` or `ac`, and another label comes before that.
+Whatever lies between the mark and the ending is shown as added words, so for PayPal,
+`paypal.com.secure-login.xyz` has the added `.com.secure-login` and the ending `.xyz`.
 
 The ending isn't searched, so `estates.co.uk` isn't reported for Tesco, nor `flowers.shop` for Shop.
 But a name has the whole mark if the mark's letters are in a row, ignoring separators, begin before
@@ -127,21 +138,23 @@ every name has an outcome. The proofs also take the program's word for which cha
 which beyond ASCII are separators, where a name's ending starts, which marks have an ending, and
 which spellings are the same mark or holder.
 
-- **Edits.** A match's edits turn exactly that name into that mark's letters. A swap is a swap, and
-  added words lie outside the mark. A match has no more typos than NOTES.md allows, and none if the
-  name has the whole mark. Of an edit that removes "the ending", it's only proved that it runs from a
-  dot to the end of the name. Today it can take in more than the ending, as in `acme.evil.com`.
+- **Edits.** A match's edits turn exactly that name into that mark's letters. A swap exchanges two
+  characters, each of which looks like the letter that it becomes, and added words lie outside the
+  mark. After the mark, one edit of added words takes all that comes before the name's ending, and an
+  edit that removes "the ending" takes the rest, and nothing else. A match has no more typos than
+  NOTES.md allows, and none if the name has the whole mark.
 - **Whole marks.** A name that contains a listed mark, before its ending or running into it, gets a
   match for that mark, however many marks there are. A name with such a match is never dropped. In
   any script, it's enough to have the mark's letters in a row before the ending, with at most
   hyphens, underscores and dots between them. No visible letter is taken for a separator.
 - **Coincidences.** Whatever the list of words holds, only a name that has the whole mark can be a
   coincidence. It's never one if the mark has an ending, runs into the name's, or is set off by
-  separators before the ending. Which other names are coincidences is only tested. A name that also
-  imitates the mark can still be one, as `lng-banking.com` is for ING if `banking` is listed.
+  separators before the ending. Which other names are coincidences is only tested, and so is the
+  rule about a piece that imitates the mark.
 - **Owners.** Each mark has the owners in its rows of the CSV, and no others. Each name is judged by
   its own record in the service's answer. It's left out of a mark's cases if that record names one of
-  the mark's owners, and for no other reason, whatever the list of proxies holds.
+  the mark's owners, and for no other reason, whatever the list of proxies holds. Dividing the reply
+  into records, and telling which can be read, are only tested.
 - **Stand-ins.** No name is filed, or reported as the owner's, with a holder that contains a listed
   phrase. Such a name has no holder, and is in use if the service said so. Every other name keeps
   what its lookup found.
@@ -165,11 +178,16 @@ which spellings are the same mark or holder.
 - Which inexact names count as close, their scores, and that the index finds them. These are
   compared with a plain search that shares no code with the program, among many similar marks.
 - Which whole matches are coincidences, and the reading that's shown, against a plain search that
-  tries every reading. The built program is also run on 200,000 names with 500,000 words.
+  tries every reading and scores each piece. The built program is also run on 200,000 names with
+  500,000 words.
 - Where a name's ending starts, by examples and against the same plain search.
 - That a name which is spelled like a mark, or as it would have to be registered, has the mark's
   letters, character by character through Unicode.
 - Which holders are the same, from the CSV and the reply to the output, by a hand-written table.
+- That an odd record affects only its own name, on generated replies.
+- That a stopped run prints its whole report or exits with 3, with generated stops and stalls of its
+  reader. The built program is also stopped while it waits for each input, twice while nobody reads,
+  and while it's busy with 10,000 marks that share a word.
 - Reading the list of proxies, and that it changes no lookup and drops no name. Generated runs are
   compared with runs that have no list, and with a service that withholds its stand-ins itself.
 - The time between requests, and pauses, with up to eight workers and generated refusals and delays.
