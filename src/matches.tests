@@ -98,7 +98,7 @@ test "a name is a coincidence just if it reads as one, and no piece alone is an 
 ) {
   mark = samples.spelled(word)
   (host, gap) = ("xx{mark}xx", each("-", "."))
-  other = each("", "x") + samples.misspelled(word, slips).trim_suffix(".test")
+  other = each("", "y") + samples.misspelled(word, slips).trim_suffix(".test")
   stem = each("{other}{gap}{host}", "{host}{gap}{other}", "x{gap}{host}{other}")
   is_imitated = stem.replace(".", "-").split('-').any(piece => {
     not piece.is_empty() and plain.score("{piece}.test", mark) is some(score) and score < 100
