@@ -531,6 +531,7 @@ test "whatever fails, no whole mark goes missing unless the exit code says so" w
         expect_whole_marks(ran.stdout, :lookup_failed, screened_count(ran.stdout))
       2 => expect ran.stderr.starts_with("lookalike: \"marks\"") and Peers.batches.is_empty()
       3 => expect ran.stderr.contains("lookalike: the output is incomplete")
+        or (ran.stderr == "lookalike: \"marks\": it was stopped\n" and ran.stdout == "")
 
       // A killed run only looks finished if its whole report came first, perhaps after a SIGTERM.
       137 if not ran.stdout.contains(" screened") => {}
