@@ -62,6 +62,35 @@ fn with_tool(scene: fn()) {
   scenarios.run(main, autostart: false, settings: variables, files: files, scene)
 }
 
+// A run against the made-up service, and all that it prints.
+data Example {
+  marks: List<Text>,  // The rows of the CSV, each a mark and its owner.
+  words: Text? = none,
+  proxies: Text? = none,
+  feed: List<Text>,
+  options: Text = "",
+  stdout: Text,
+}
+
+// Runs it with the feed in a file, and again with the feed on standard input.
+fn expect_example(example: Example) {
+  run_as_written()
+  with_tool(() => {
+    var options = "--made-up {example.options}"
+    for (name, list) in [("words", example.words), ("proxies", example.proxies)] {
+      scenarios.write_file(name, list else continue)
+      options.add(" --{name} {name}")
+    }
+
+    feed = "{example.feed.join("\n")}\n"
+    scenarios.write_file("feed", feed)
+    scenarios.write_file("marks", "mark,owner\n{example.marks.join("\n")}\n")
+    expected = CommandResult { stdout: example.stdout }
+    expect run_command("screen marks feed {options}") == expected
+    expect run_command("screen marks {options}", input: feed) == expected
+  })
+}
+
 test "reports the close names that aren't the owner's, after one lookup" with scenarios {
   with_tool(() => {
     feed = "# today\nflowers.test\nacme.org\r\n\nn0rthwind-login.test\nN0RTHWIND-LOGIN.test"
@@ -565,66 +594,52 @@ test "a made-up feed and service give a report, with no calls" with scenarios {
   })
 }
 
-// `rows` is the list of marks, and `names` is the feed, with spaces for its line breaks.
-fn expect_made_up_report(rows: [Str], names: Str, printed: Str, options: Str = "") {
-  run_as_written()
-  with_tool(() => {
-    scenarios.write_file("marks", "mark,owner\n{rows.join("\n")}\n")
-    expect run_command("screen marks --made-up {options}", input: names.replace(" ", "\n"))
-      == CommandResult { stdout: printed }
+test "an ending such as .co.uk doesn't complete a mark" with scenarios {
+  expect_example(Example {
+    marks: ["Tesco,Tesco Stores Ltd", "Cisco,Cisco Systems", "Viacom,Viacom Inc", "Shop,Shop Ltd"],
+    feed: [
+      "estates.co.uk", "francis.co.uk", "bolivia.com.br", "plates.co.nz", "estates.co",
+      "tes.com.au", "flowers.shop",
+    ],
+    stdout: "7 screened, 0 close: 0 in cases, 0 held by the mark's owner, 0 dropped\n",
   })
 }
 
-test "an ending such as .co.uk doesn't complete a mark" with scenarios {
-  rows: [Str] = [
-    "Tesco,Tesco Stores Ltd",
-    "Cisco,Cisco Systems",
-    "Viacom,Viacom Inc",
-    "Shop,Shop Ltd",
-  ]
-  names =
-    "estates.co.uk francis.co.uk bolivia.com.br plates.co.nz estates.co tes.com.au flowers.shop"
-  expect_made_up_report(
-    rows,
-    names,
-    "7 screened, 0 close: 0 in cases, 0 held by the mark's owner, 0 dropped\n",
-  )
-}
-
 test "a match before such an ending is explained as any other" with scenarios {
-  rows: [Str] = ["Tesco,Tesco Stores Ltd", "Stays.com,Stays BV"]
-  names = "tesco.co.uk tecso.co.uk tesco-shop.com.au mystays.com.au"
-  expect_made_up_report(rows, names, """
-    Case 1: Tesco, held by J. Mallory (1 name, 1 known to be in use)
-      tesco.co.uk: has the whole mark, in use
-        at 6, remove the ending ".co.uk"
+  expect_example(Example {
+    marks: ["Tesco,Tesco Stores Ltd", "Stays.com,Stays BV"],
+    feed: ["tesco.co.uk", "tecso.co.uk", "tesco-shop.com.au", "mystays.com.au"],
+    stdout: """
+      Case 1: Tesco, held by J. Mallory (1 name, 1 known to be in use)
+        tesco.co.uk: has the whole mark, in use
+          at 6, remove the ending ".co.uk"
 
-    Case 2: Tesco, held by Quickflip LLC (2 names, 1 known to be in use)
-      tesco-shop.com.au: has the whole mark, in use
-        at 6, remove the added "-shop"
-        at 11, remove the ending ".com.au"
-      tecso.co.uk: scores 61, not in use
-        at 3, swap "cs" to "sc"
-        at 6, remove the ending ".co.uk"
+      Case 2: Tesco, held by Quickflip LLC (2 names, 1 known to be in use)
+        tesco-shop.com.au: has the whole mark, in use
+          at 6, remove the added "-shop"
+          at 11, remove the ending ".com.au"
+        tecso.co.uk: scores 61, not in use
+          at 3, swap "cs" to "sc"
+          at 6, remove the ending ".co.uk"
 
-    Case 3: Stays.com, held by Parkside Domains (1 name, 1 known to be in use)
-      mystays.com.au: has the whole mark, in use
-        at 1, remove the added "my"
-        at 8, remove the separator "."
-        at 12, remove the ending ".au"
+      Case 3: Stays.com, held by Parkside Domains (1 name, 1 known to be in use)
+        mystays.com.au: has the whole mark, in use
+          at 1, remove the added "my"
+          at 8, remove the separator "."
+          at 12, remove the ending ".au"
 
-    4 screened, 4 close: 4 in cases, 0 held by the mark's owner, 0 dropped
+      4 screened, 4 close: 4 in cases, 0 held by the mark's owner, 0 dropped
 
-    """)
+      """,
+  })
 }
 
 test "a mark that runs into the ending is whole, and isn't dropped" with scenarios {
-  rows: [Str] = ["Instagram,Instagram LLC", "Tesco,Tesco Stores Ltd"]
-  names = "instagr.am my-instagr.am tes.co tes.co.uk"
-  expect_made_up_report(
-    rows,
-    names,
-    """
+  expect_example(Example {
+    marks: ["Instagram,Instagram LLC", "Tesco,Tesco Stores Ltd"],
+    feed: ["instagr.am", "my-instagr.am", "tes.co", "tes.co.uk"],
+    options: "--backlog 0",
+    stdout: """
       Case 1: Instagram, holder not disclosed (1 name, 1 known to be in use)
         my-instagr.am: has the whole mark, in use
           at 1, remove the added "my-"
@@ -640,59 +655,60 @@ test "a mark that runs into the ending is whole, and isn't dropped" with scenari
       4 screened, 4 close: 3 in cases, 1 held by the mark's owner, 0 dropped
 
       """,
-    "--backlog 0",
-  )
+  })
 }
 
 test "co is only part of the ending between a label and two letters" with scenarios {
-  rows: [Str] = ["Co,Co Ltd", "Tesco,Tesco Stores Ltd"]
-  names = "co.uk flowers.co.uk estates.co.example"
-  expect_made_up_report(rows, names, """
-    Case 1: Co, held by J. Mallory (2 names, 1 known to be in use)
-      estates.co.example: has the whole mark, in use
-        at 1, remove the added "estates."
-        at 11, remove the ending ".example"
-      co.uk: has the whole mark, not in use
-        at 3, remove the ending ".uk"
+  expect_example(Example {
+    marks: ["Co,Co Ltd", "Tesco,Tesco Stores Ltd"],
+    feed: ["co.uk", "flowers.co.uk", "estates.co.example"],
+    stdout: """
+      Case 1: Co, held by J. Mallory (2 names, 1 known to be in use)
+        estates.co.example: has the whole mark, in use
+          at 1, remove the added "estates."
+          at 11, remove the ending ".example"
+        co.uk: has the whole mark, not in use
+          at 3, remove the ending ".uk"
 
-    Case 2: Tesco, held by J. Mallory (1 name, 1 known to be in use)
-      estates.co.example: has the whole mark, in use
-        at 1, remove the added "esta"
-        at 8, remove the separator "."
-        at 11, remove the ending ".example"
+      Case 2: Tesco, held by J. Mallory (1 name, 1 known to be in use)
+        estates.co.example: has the whole mark, in use
+          at 1, remove the added "esta"
+          at 8, remove the separator "."
+          at 11, remove the ending ".example"
 
-    3 screened, 2 close: 2 in cases, 0 held by the mark's owner, 0 dropped
+      3 screened, 2 close: 2 in cases, 0 held by the mark's owner, 0 dropped
 
-    """)
+      """,
+  })
 }
 
 test "labels between the mark and the ending are added words" with scenarios {
-  rows: [Str] = ["PayPal,PayPal Inc"]
-  names = "paypal.com.secure-login.xyz paypal-help.evil.com paypa1.evil.co.uk"
-  expect_made_up_report(rows, names, """
-    Case 1: PayPal, held by Quickflip LLC (1 name, 1 known to be in use)
-      paypal.com.secure-login.xyz: has the whole mark, in use
-        at 7, remove the added ".com.secure-login"
-        at 24, remove the ending ".xyz"
+  expect_example(Example {
+    marks: ["PayPal,PayPal Inc"],
+    feed: ["paypal.com.secure-login.xyz", "paypal-help.evil.com", "paypa1.evil.co.uk"],
+    stdout: """
+      Case 1: PayPal, held by Quickflip LLC (1 name, 1 known to be in use)
+        paypal.com.secure-login.xyz: has the whole mark, in use
+          at 7, remove the added ".com.secure-login"
+          at 24, remove the ending ".xyz"
 
-    Case 2: PayPal, holder not disclosed (2 names, 1 known to be in use)
-      paypa1.evil.co.uk: scores 95, in use
-        at 6, replace the lookalike "1" with "l"
-        at 7, remove the added ".evil"
-        at 12, remove the ending ".co.uk"
-      paypal-help.evil.com: has the whole mark, not in use
-        at 7, remove the added "-help.evil"
-        at 17, remove the ending ".com"
+      Case 2: PayPal, holder not disclosed (2 names, 1 known to be in use)
+        paypa1.evil.co.uk: scores 95, in use
+          at 6, replace the lookalike "1" with "l"
+          at 7, remove the added ".evil"
+          at 12, remove the ending ".co.uk"
+        paypal-help.evil.com: has the whole mark, not in use
+          at 7, remove the added "-help.evil"
+          at 17, remove the ending ".com"
 
-    3 screened, 3 close: 3 in cases, 0 held by the mark's owner, 0 dropped
+      3 screened, 3 close: 3 in cases, 0 held by the mark's owner, 0 dropped
 
-    """)
+      """,
+  })
 }
 
 test "only the ending, or what the mark leaves of it, is called the ending" with scenarios {
-  rows: [Str] = ["Tesco,Tesco Stores Ltd", "Stays.com,Stays BV"]
-  names = "tes.co.uk tes.co.evil.xyz tesco.ne.jp"
-  printed = [
+  events = [
     `{"event":"filed","case":1,"name":"tes.co.uk","registered":"tes.co.uk",`
       + `"mark":"Tesco","mark_letters":"tesco","score":100,`
       + `"lookup":{"confirmed":{"holder":"Quickflip LLC","in_use":false}},`
@@ -712,16 +728,20 @@ test "only the ending, or what the mark leaves of it, is called the ending" with
     `{"event":"summary","screened":3,"malformed":0,"close":3,"filed":3,"owned":0,` + `"dropped":0}`,
   ]
 
-  expect_made_up_report(rows, names, printed.join("\n") + "\n", "--json")
+  expect_example(Example {
+    marks: ["Tesco,Tesco Stores Ltd", "Stays.com,Stays BV"],
+    feed: ["tes.co.uk", "tes.co.evil.xyz", "tesco.ne.jp"],
+    options: "--json",
+    stdout: events.join("\n") + "\n",
+  })
 }
 
 test "a mark's accented letter isn't taken for a separator" with scenarios {
-  rows: [Str] = ["Café,Café SA"]
-  names = "café.test my-café.test ca-fé.test"
-  expect_made_up_report(
-    rows,
-    names,
-    """
+  expect_example(Example {
+    marks: ["Café,Café SA"],
+    feed: ["café.test", "my-café.test", "ca-fé.test"],
+    options: "--backlog 0",
+    stdout: """
       Case 1: Café, held by Parkside Domains (2 names, 0 known to be in use)
         café.test: has the whole mark, not in use
           at 5, remove the ending ".test"
@@ -732,17 +752,15 @@ test "a mark's accented letter isn't taken for a separator" with scenarios {
       3 screened, 3 close: 2 in cases, 1 held by the mark's owner, 0 dropped
 
       """,
-    "--backlog 0",
-  )
+  })
 }
 
 test "a Thai mark's edits end at the spelling that's registered" with scenarios {
-  rows: [Str] = ["ท\u{e33}ดี,Thamdee Ltd"]
-  names = "ท\u{e4d}\u{e32}ดี.com xn--l3cf5fn1j.net"
-  expect_made_up_report(
-    rows,
-    names,
-    """
+  expect_example(Example {
+    marks: ["ท\u{e33}ดี,Thamdee Ltd"],
+    feed: ["ท\u{e4d}\u{e32}ดี.com", "xn--l3cf5fn1j.net"],
+    options: "--backlog 0",
+    stdout: """
       Case 1: ท\u{e33}ดี, holder not disclosed (1 name, 1 known to be in use)
         ท\u{e4d}\u{e32}ดี.com: has the whole mark, in use
           at 6, remove the ending ".com"
@@ -754,57 +772,58 @@ test "a Thai mark's edits end at the spelling that's registered" with scenarios 
       2 screened, 2 close: 2 in cases, 0 held by the mark's owner, 0 dropped
 
       """,
-    "--backlog 0",
-  )
+  })
 }
 
 test "a swap may move a letter that has lost its accent" with scenarios {
-  rows: [Str] = ["Pokémon,Nintendo"]
-  names = "pokmeon.com poekmon.com pkoemon.com opkmeon.com"
-  expect_made_up_report(rows, names, """
-    Case 1: Pokémon, held by Quickflip LLC (1 name, 1 known to be in use)
-      pokmeon.com: scores 64, in use
-        at 4, swap "me" to "ém"
-        at 8, remove the ending ".com"
+  expect_example(Example {
+    marks: ["Pokémon,Nintendo"],
+    feed: ["pokmeon.com", "poekmon.com", "pkoemon.com", "opkmeon.com"],
+    stdout: """
+      Case 1: Pokémon, held by Quickflip LLC (1 name, 1 known to be in use)
+        pokmeon.com: scores 64, in use
+          at 4, swap "me" to "ém"
+          at 8, remove the ending ".com"
 
-    Case 2: Pokémon, holder not disclosed (2 names, 1 known to be in use)
-      poekmon.com: scores 64, in use
-        at 3, swap "ek" to "ké"
-        at 8, remove the ending ".com"
-      pkoemon.com: scores 64, not in use
-        at 2, swap "ko" to "ok"
-        at 4, replace the lookalike "e" with "é" (U+00E9)
-        at 8, remove the ending ".com"
+      Case 2: Pokémon, holder not disclosed (2 names, 1 known to be in use)
+        poekmon.com: scores 64, in use
+          at 3, swap "ek" to "ké"
+          at 8, remove the ending ".com"
+        pkoemon.com: scores 64, not in use
+          at 2, swap "ko" to "ok"
+          at 4, replace the lookalike "e" with "é" (U+00E9)
+          at 8, remove the ending ".com"
 
-    4 screened, 3 close: 3 in cases, 0 held by the mark's owner, 0 dropped
+      4 screened, 3 close: 3 in cases, 0 held by the mark's owner, 0 dropped
 
-    """)
+      """,
+  })
 }
 
 test "a swap may move a lookalike" with scenarios {
-  rows: [Str] = ["Google,Google LLC", "ING,ING Groep"]
-  names = "goo1ge.com g0o1ge.com nlg.com"
-  expect_made_up_report(rows, names, """
-    Case 2: Google, holder not disclosed (1 name, 1 known to be in use)
-      g0o1ge.com: scores 59, in use
-        at 2, replace the lookalike "0" with "o"
-        at 4, swap "1g" to "gl"
-        at 7, remove the ending ".com"
+  expect_example(Example {
+    marks: ["Google,Google LLC", "ING,ING Groep"],
+    feed: ["goo1ge.com", "g0o1ge.com", "nlg.com"],
+    stdout: """
+      Case 2: Google, holder not disclosed (1 name, 1 known to be in use)
+        g0o1ge.com: scores 59, in use
+          at 2, replace the lookalike "0" with "o"
+          at 4, swap "1g" to "gl"
+          at 7, remove the ending ".com"
 
-    Case 1: Google, held by Parkside Domains (1 name, 0 known to be in use)
-      goo1ge.com: scores 64, not in use
-        at 4, swap "1g" to "gl"
-        at 7, remove the ending ".com"
+      Case 1: Google, held by Parkside Domains (1 name, 0 known to be in use)
+        goo1ge.com: scores 64, not in use
+          at 4, swap "1g" to "gl"
+          at 7, remove the ending ".com"
 
-    3 screened, 2 close: 2 in cases, 0 held by the mark's owner, 0 dropped
+      3 screened, 2 close: 2 in cases, 0 held by the mark's owner, 0 dropped
 
-    """)
+      """,
+  })
 }
 
 test "--json shows such a swap as one edit" with scenarios {
-  rows: [Str] = ["Citroën,Stellantis"]
-  names = "citreon.com"
-  printed = [
+  events = [
     `{"event":"owned","name":"citreon.com","registered":"citreon.com",`
       + `"mark":"Citroën","mark_letters":"citroën","score":64,`
       + `"lookup":{"confirmed":{"holder":"stellantis","in_use":false}},`
@@ -813,32 +832,23 @@ test "--json shows such a swap as one edit" with scenarios {
     `{"event":"summary","screened":1,"malformed":0,"close":1,"filed":0,"owned":1,` + `"dropped":0}`,
   ]
 
-  expect_made_up_report(rows, names, printed.join("\n") + "\n", "--json")
-}
-
-// As `expect_made_up_report`, with `words` for the list of words.
-fn expect_report_with_words(rows: [Str], words: Str, names: Str, options: Str, printed: Str) {
-  run_as_written()
-  with_tool(() => {
-    scenarios.write_file("marks", "mark,owner\n{rows.join("\n")}\n")
-    scenarios.write_file("words", words)
-    scenarios.write_file("feed", names.replace(" ", "\n") + "\n")
-    expect run_command("screen marks feed --made-up --words words {options}")
-      == CommandResult { stdout: printed }
+  expect_example(Example {
+    marks: ["Citroën,Stellantis"],
+    feed: ["citreon.com"],
+    options: "--json",
+    stdout: events.join("\n") + "\n",
   })
 }
 
 test "coincidences are told from real marks, and printed last" with scenarios {
-  rows: [Str] = ["GE,General Electric", "Apple,Apple Inc"]
-  words = "page\ncount\nbig\nelephant\npine\npineapple\napple\napples\ntore\nstore\nshop\n"
-  names = "pagecount.com big-elephant.org pineapple.com pineapple.org "
-    + "geshop.com ge-page.com applestore.com"
-  expect_report_with_words(
-    rows,
-    words,
-    names,
-    "",
-    """
+  expect_example(Example {
+    marks: ["GE,General Electric", "Apple,Apple Inc"],
+    words: "page\ncount\nbig\nelephant\npine\npineapple\napple\napples\ntore\nstore\nshop\n",
+    feed: [
+      "pagecount.com", "big-elephant.org", "pineapple.com", "pineapple.org", "geshop.com",
+      "ge-page.com", "applestore.com",
+    ],
+    stdout: """
       Case 1: GE, held by J. Mallory (1 name, 1 known to be in use)
         geshop.com: has the whole mark, in use
           at 3, remove the added "shop"
@@ -873,19 +883,16 @@ test "coincidences are told from real marks, and printed last" with scenarios {
       7 screened, 7 close: 6 in cases (3 only as coincidences), 1 held by the mark's owner, 0 dropped
 
       """,
-  )
+  })
 }
 
 test "coincidences leave the backlog's room to an imitation" with scenarios {
-  rows: [Str] = ["GE,General Electric", "PayPal,PayPal Inc"]
-  words = "page\ncount\nlarge\nimages\n"
-  names = "pagecount.com large.net images.org paypl.net paypa1.net"
-  expect_report_with_words(
-    rows,
-    words,
-    names,
-    "--backlog 1",
-    """
+  expect_example(Example {
+    marks: ["GE,General Electric", "PayPal,PayPal Inc"],
+    words: "page\ncount\nlarge\nimages\n",
+    feed: ["pagecount.com", "large.net", "images.org", "paypl.net", "paypa1.net"],
+    options: "--backlog 1",
+    stdout: """
       Case 1: PayPal, held by Quickflip LLC (1 name, 0 known to be in use)
         paypa1.net: scores 95, not in use
           at 6, replace the lookalike "1" with "l"
@@ -907,19 +914,16 @@ test "coincidences leave the backlog's room to an imitation" with scenarios {
       5 screened, 5 close: 4 in cases (3 only as coincidences), 0 held by the mark's owner, 1 dropped
 
       """,
-  )
+  })
 }
 
 test "an imitation with a coincidence is set aside, and not dropped" with scenarios {
-  rows: [Str] = ["GE,General Electric", "PayPal,PayPal Inc"]
-  words = "page\n"
-  names = "paypa1-page.com paypa1.net"
-  expect_report_with_words(
-    rows,
-    words,
-    names,
-    "--backlog 0",
-    """
+  expect_example(Example {
+    marks: ["GE,General Electric", "PayPal,PayPal Inc"],
+    words: "page\n",
+    feed: ["paypa1-page.com", "paypa1.net"],
+    options: "--backlog 0",
+    stdout: """
       Case 2: PayPal, held by J. Mallory (1 name, 1 known to be in use)
         paypa1-page.com: scores 91, in use
           at 6, replace the lookalike "1" with "l"
@@ -934,19 +938,15 @@ test "an imitation with a coincidence is set aside, and not dropped" with scenar
       2 screened, 2 close: 1 in cases (0 only as coincidences), 0 held by the mark's owner, 1 dropped
 
       """,
-  )
+  })
 }
 
 test "endings and inexact matches are never coincidences" with scenarios {
-  rows: [Str] = ["Tesco,Tesco Stores Ltd", "Stays.com,Stays BV", "Chase,Chase Bank"]
-  words = "late\nscore\nhomestays\npurchase\nphase\n"
-  names = "latescore.com latescore-tes.co homestays.com purchase.co.uk phase.com"
-  expect_report_with_words(
-    rows,
-    words,
-    names,
-    "",
-    """
+  expect_example(Example {
+    marks: ["Tesco,Tesco Stores Ltd", "Stays.com,Stays BV", "Chase,Chase Bank"],
+    words: "late\nscore\nhomestays\npurchase\nphase\n",
+    feed: ["latescore.com", "latescore-tes.co", "homestays.com", "purchase.co.uk", "phase.com"],
+    stdout: """
       Case 1: Tesco, holder not disclosed (1 name, 0 known to be in use)
         latescore-tes.co: has the whole mark, not in use
           at 1, remove the added "la"
@@ -977,19 +977,15 @@ test "endings and inexact matches are never coincidences" with scenarios {
       5 screened, 5 close: 5 in cases (2 only as coincidences), 0 held by the mark's owner, 0 dropped
 
       """,
-  )
+  })
 }
 
 test "a piece that imitates the mark keeps its name from being a coincidence" with scenarios {
-  rows: [Str] = ["ING,ING Groep"]
-  names = "lng-banking.com banking-1ng.com online-banking.com lngbanking.com"
-  words = "banking\nonline\n"
-  expect_report_with_words(
-    rows,
-    words,
-    names,
-    "",
-    """
+  expect_example(Example {
+    marks: ["ING,ING Groep"],
+    words: "banking\nonline\n",
+    feed: ["lng-banking.com", "banking-1ng.com", "online-banking.com", "lngbanking.com"],
+    stdout: """
       Case 1: ING, held by J. Mallory (1 name, 1 known to be in use)
         lng-banking.com: has the whole mark, in use
           at 1, replace the lookalike "l" with "i"
@@ -1013,19 +1009,16 @@ test "a piece that imitates the mark keeps its name from being a coincidence" wi
       4 screened, 4 close: 4 in cases (2 only as coincidences), 0 held by the mark's owner, 0 dropped
 
       """,
-  )
+  })
 }
 
 test "so does a piece that has added words of its own" with scenarios {
-  rows: [Str] = ["Apple,Apple Inc"]
-  names = "app1e-pineapple.com app1estore-pineapple.com pineapple-juice.com"
-  words = "pineapple\njuice\nstore\n"
-  expect_report_with_words(
-    rows,
-    words,
-    names,
-    "--backlog 0",
-    """
+  expect_example(Example {
+    marks: ["Apple,Apple Inc"],
+    words: "pineapple\njuice\nstore\n",
+    feed: ["app1e-pineapple.com", "app1estore-pineapple.com", "pineapple-juice.com"],
+    options: "--backlog 0",
+    stdout: """
       Case 1: Apple, held by Parkside Domains (1 name, 0 known to be in use)
         app1e-pineapple.com: has the whole mark, not in use
           at 4, replace the lookalike "1" with "l"
@@ -1046,20 +1039,19 @@ test "so does a piece that has added words of its own" with scenarios {
       3 screened, 3 close: 3 in cases (1 only as coincidences), 0 held by the mark's owner, 0 dropped
 
       """,
-  )
+  })
 }
 
 test "a list's words are reduced to their letters, and the longest part is shown first"
     with scenarios {
-  rows: [Str] = ["GE,General Electric"]
-  words = "\u{feff}# Ordinary words\nHügel\n\n  PAGE\npages\n--\ntop\nstop\n"
-  names = "xn--hgel-0ra.de zz-page24.com pagestop.com page.com page.net page.org page.info"
-  expect_report_with_words(
-    rows,
-    words,
-    names,
-    "",
-    """
+  expect_example(Example {
+    marks: ["GE,General Electric"],
+    words: "\u{feff}# Ordinary words\nHügel\n\n  PAGE\npages\n--\ntop\nstop\n",
+    feed: [
+      "xn--hgel-0ra.de", "zz-page24.com", "pagestop.com", "page.com", "page.net", "page.org",
+      "page.info",
+    ],
+    stdout: """
       Case 1: GE, coincidences (6 names, 3 known to be in use)
         hügel.de (xn--hgel-0ra.de): reads as hügel, held by Quickflip LLC, in use
           at 1, remove the added "hü"
@@ -1085,19 +1077,15 @@ test "a list's words are reduced to their letters, and the longest part is shown
       7 screened, 7 close: 6 in cases (6 only as coincidences), 1 held by the mark's owner, 0 dropped
 
       """,
-  )
+  })
 }
 
 test "a list with no words finds no coincidences" with scenarios {
-  rows: [Str] = ["GE,General Electric"]
-  words = "# none yet\n"
-  names = "pagecount.com"
-  expect_report_with_words(
-    rows,
-    words,
-    names,
-    "",
-    """
+  expect_example(Example {
+    marks: ["GE,General Electric"],
+    words: "# none yet\n",
+    feed: ["pagecount.com"],
+    stdout: """
       Case 1: GE, held by Quickflip LLC (1 name, 1 known to be in use)
         pagecount.com: has the whole mark, in use
           at 1, remove the added "pa"
@@ -1107,13 +1095,12 @@ test "a list with no words finds no coincidences" with scenarios {
       1 screened, 1 close: 1 in cases (0 only as coincidences), 0 held by the mark's owner, 0 dropped
 
       """,
-  )
+  })
 }
 
 test "--json says how each coincidence reads, and how many names are only that" with scenarios {
-  rows: [Str] = ["GE,General Electric", "PayPal,PayPal Inc"]
   ge = `"mark":"GE","mark_letters":"ge","score":100,"lookup":`
-  printed = [
+  events = [
     `{"event":"filed","case":1,"name":"paypa1.net","registered":"paypa1.net",`
       + `"mark":"PayPal","mark_letters":"paypal","score":95,"lookup":`
       + `{"confirmed":{"holder":"Quickflip LLC","in_use":false}},`
@@ -1134,8 +1121,13 @@ test "--json says how each coincidence reads, and how many names are only that" 
       + `"coincidences":2}`,
   ]
 
-  (names, options) = ("large.net page24.com paypa1.net", "--batch 1 --workers 1 --json")
-  expect_report_with_words(rows, "page\nlarge\n", names, options, printed.join("\n") + "\n")
+  expect_example(Example {
+    marks: ["GE,General Electric", "PayPal,PayPal Inc"],
+    words: "page\nlarge\n",
+    feed: ["large.net", "page24.com", "paypa1.net"],
+    options: "--batch 1 --workers 1 --json",
+    stdout: events.join("\n") + "\n",
+  })
 }
 
 test "--json says how the owner's coincidence reads too" with scenarios {
@@ -1203,27 +1195,12 @@ test "a signal files the names that were set aside, unconfirmed" with scenarios 
   })
 }
 
-// As `expect_made_up_report`, with `phrases` for the list of proxies.
-fn expect_report_with_proxies(phrases: Str, names: Str, options: Str, printed: Str) {
-  run_as_written()
-  with_tool(() => {
-    scenarios.write_file("marks", "mark,owner\nAcme,Acme Corp\nGE,General Electric\n")
-    scenarios.write_file("words", "page\ncount\nstore\n")
-    scenarios.write_file("proxies", phrases)
-    scenarios.write_file("feed", names.replace(" ", "\n") + "\n")
-    expect run_command("screen marks feed --made-up --proxies proxies {options}")
-      == CommandResult { stdout: printed }
-  })
-}
-
 test "a name that has a stand-in joins the case of those with no holder" with scenarios {
-  phrases = "parkside\n"
-  names = "acme-shop.com acme-pay.com acme-help.com acme-login.com acm3.com"
-  expect_report_with_proxies(
-    phrases,
-    names,
-    "",
-    """
+  expect_example(Example {
+    marks: ["Acme,Acme Corp", "GE,General Electric"],
+    proxies: "parkside\n",
+    feed: ["acme-shop.com", "acme-pay.com", "acme-help.com", "acme-login.com", "acm3.com"],
+    stdout: """
       Case 1: Acme, holder not disclosed (3 names, 1 known to be in use)
         acme-shop.com: has the whole mark, in use
           at 5, remove the added "-shop"
@@ -1243,17 +1220,15 @@ test "a name that has a stand-in joins the case of those with no holder" with sc
       5 screened, 5 close: 4 in cases, 1 held by the mark's owner, 0 dropped
 
       """,
-  )
+  })
 }
 
 test "a listed phrase is found in any case, even inside a word" with scenarios {
-  phrases = "\u{feff}# privacy services\r\n\r\n  FLIP llc  \r\n  # mallory\r\nSide Dom\r\n"
-  names = "acme-shop.com acme-pay.com acme-cloud.com ge-parts.com"
-  expect_report_with_proxies(
-    phrases,
-    names,
-    "",
-    """
+  expect_example(Example {
+    marks: ["Acme,Acme Corp", "GE,General Electric"],
+    proxies: "\u{feff}# privacy services\r\n\r\n  FLIP llc  \r\n  # mallory\r\nSide Dom\r\n",
+    feed: ["acme-shop.com", "acme-pay.com", "acme-cloud.com", "ge-parts.com"],
+    stdout: """
       Case 1: Acme, holder not disclosed (2 names, 1 known to be in use)
         acme-shop.com: has the whole mark, in use
           at 5, remove the added "-shop"
@@ -1275,17 +1250,15 @@ test "a listed phrase is found in any case, even inside a word" with scenarios {
       4 screened, 4 close: 4 in cases, 0 held by the mark's owner, 0 dropped
 
       """,
-  )
+  })
 }
 
 test "a phrase's spaces and punctuation have to match as written" with scenarios {
-  phrases = "j mallory\nparkside  domains\nquickflip llc ltd\nquick.*\n"
-  names = "acme-shop.com acme-pay.com acme-cloud.com"
-  expect_report_with_proxies(
-    phrases,
-    names,
-    "",
-    """
+  expect_example(Example {
+    marks: ["Acme,Acme Corp", "GE,General Electric"],
+    proxies: "j mallory\nparkside  domains\nquickflip llc ltd\nquick.*\n",
+    feed: ["acme-shop.com", "acme-pay.com", "acme-cloud.com"],
+    stdout: """
       Case 1: Acme, held by Parkside Domains (1 name, 1 known to be in use)
         acme-shop.com: has the whole mark, in use
           at 5, remove the added "-shop"
@@ -1304,17 +1277,16 @@ test "a phrase's spaces and punctuation have to match as written" with scenarios
       3 screened, 3 close: 3 in cases, 0 held by the mark's owner, 0 dropped
 
       """,
-  )
+  })
 }
 
 test "a coincidence's line doesn't give a stand-in" with scenarios {
-  phrases = "quickflip\n"
-  names = "pagecount.com pagestore.com ge-parts.com ge-shop.com"
-  expect_report_with_proxies(
-    phrases,
-    names,
-    "--words words",
-    """
+  expect_example(Example {
+    marks: ["Acme,Acme Corp", "GE,General Electric"],
+    words: "page\ncount\nstore\n",
+    proxies: "quickflip\n",
+    feed: ["pagecount.com", "pagestore.com", "ge-parts.com", "ge-shop.com"],
+    stdout: """
       Case 1: GE, holder not disclosed (1 name, 1 known to be in use)
         ge-parts.com: has the whole mark, in use
           at 3, remove the added "-parts"
@@ -1333,13 +1305,11 @@ test "a coincidence's line doesn't give a stand-in" with scenarios {
       4 screened, 4 close: 3 in cases (2 only as coincidences), 1 held by the mark's owner, 0 dropped
 
       """,
-  )
+  })
 }
 
 test "--json gives no holder for a name that has a stand-in" with scenarios {
-  phrases = "Parkside Domains\n"
-  names = "acme-shop.com acme-pay.com acme-parts.com"
-  printed = [
+  events = [
     `{"event":"filed","case":1,"name":"acme-shop.com","registered":"acme-shop.com",`
       + `"mark":"Acme","mark_letters":"acme","score":100,`
       + `"lookup":{"confirmed":{"in_use":true}},`
@@ -1358,17 +1328,21 @@ test "--json gives no holder for a name that has a stand-in" with scenarios {
     `{"event":"summary","screened":3,"malformed":0,"close":3,"filed":3,"owned":0,"dropped":0}`,
   ]
 
-  expect_report_with_proxies(phrases, names, "--json", printed.join("\n") + "\n")
+  expect_example(Example {
+    marks: ["Acme,Acme Corp", "GE,General Electric"],
+    proxies: "Parkside Domains\n",
+    feed: ["acme-shop.com", "acme-pay.com", "acme-parts.com"],
+    options: "--json",
+    stdout: events.join("\n") + "\n",
+  })
 }
 
 test "a list with no phrases changes nothing" with scenarios {
-  phrases = "# none yet\n\n   \n"
-  names = "acme-shop.com acme-help.com"
-  expect_report_with_proxies(
-    phrases,
-    names,
-    "",
-    """
+  expect_example(Example {
+    marks: ["Acme,Acme Corp", "GE,General Electric"],
+    proxies: "# none yet\n\n   \n",
+    feed: ["acme-shop.com", "acme-help.com"],
+    stdout: """
       Case 1: Acme, held by Parkside Domains (1 name, 1 known to be in use)
         acme-shop.com: has the whole mark, in use
           at 5, remove the added "-shop"
@@ -1382,7 +1356,7 @@ test "a list with no phrases changes nothing" with scenarios {
       2 screened, 2 close: 2 in cases, 0 held by the mark's owner, 0 dropped
 
       """,
-  )
+  })
 }
 
 test "an owner that has a listed phrase keeps its names out of its mark's cases, and is never named"
