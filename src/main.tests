@@ -449,9 +449,9 @@ fn screened_count(printed: Str) -> Int {
   printed.lines().last()?.cut(' ').0.to_int() else panic("a report ends with its totals")
 }
 
-// Each one in the lines that were read is reported once, but the owner's only appears if this gap
-// left it unconfirmed.
-fn expect_whole_marks(printed: Str, gap: Gap, line_count: Int = mixed_feed.size) {
+// Checks a report of `mixed_feed`'s first lines. Each whole mark in them is there once, but the
+// owner's only appears if this gap left it unconfirmed.
+fn expect_mixed_feed_report(printed: Str, gap: Gap, line_count: Int = mixed_feed.size) {
   lines = mixed_feed[..line_count]
   for name in ["acme.a", "my-acme.c", "northwind.d"] {
     expect printed.count("  {name}:") == Int(lines.has(name))
@@ -468,7 +468,7 @@ test "a feed that breaks off has a report of the lines before the break" with sc
     faults = "short_reads(stdin, 1), error(Stdin.read_into, 8, failed(other))"
     ran = simulate(replay: faults, () => screen_mixed_feed())
     expect ran.exit_code == 2 and screened_count(ran.stdout) == 1
-    expect_whole_marks(ran.stdout, :lookup_failed, 1)
+    expect_mixed_feed_report(ran.stdout, :lookup_failed, 1)
   })
 }
 
@@ -479,11 +479,11 @@ test "a signal partway through the feed has a report of the lines before it" wit
       () => screen_mixed_feed(),
     )
     expect ran.exit_code == 143 and screened_count(ran.stdout) == 1
-    expect_whole_marks(ran.stdout, :stopped, 1)
+    expect_mixed_feed_report(ran.stdout, :stopped, 1)
   })
 }
 
-test "a report that's lost after a signal exits with 3 too" with scenarios {
+test "a report that's lost after a signal exits with 3" with scenarios {
   with_tool(() => {
     faults = "sigterm(peer_call, 1), error(Stdout.write_unbuffered, 1, failed(other))"
     expect simulate(replay: faults, () => screen_mixed_feed()).exit_code == 3
@@ -495,7 +495,7 @@ test "a stopped run waits for a reader that takes over a minute" with scenarios 
     faults = "sigterm(peer_call, 1), slow(Stdout.write_unbuffered, 1, 70s)"
     ran = simulate(replay: faults, () => screen_mixed_feed())
     expect ran.exit_code == 143
-    expect_whole_marks(ran.stdout, :stopped)
+    expect_mixed_feed_report(ran.stdout, :stopped)
   })
 }
 
@@ -557,7 +557,7 @@ test "whatever fails, no whole mark goes missing unless the exit code says so" w
     ran = simulate(() => screen_mixed_feed())
     match ran.exit_code {
       2 if ran.stderr.contains("lookalike: the feed broke off") =>
-        expect_whole_marks(ran.stdout, :lookup_failed, screened_count(ran.stdout))
+        expect_mixed_feed_report(ran.stdout, :lookup_failed, screened_count(ran.stdout))
       2 => expect ran.stderr.starts_with("lookalike: \"marks\"") and Peers.batches.is_empty()
       3 => expect ran.stderr.contains("lookalike: the output is incomplete")
         or (ran.stderr == "lookalike: \"marks\": it was stopped\n" and ran.stdout == "")
@@ -565,14 +565,14 @@ test "whatever fails, no whole mark goes missing unless the exit code says so" w
       // A killed run only looks finished if its whole report came first, perhaps after a SIGTERM.
       137 if not ran.stdout.contains(" screened") => {}
       137 if not ran.stdout.contains(Gap.stopped.message) =>
-        expect_whole_marks(ran.stdout, :lookup_failed, screened_count(ran.stdout))
+        expect_mixed_feed_report(ran.stdout, :lookup_failed, screened_count(ran.stdout))
 
       // SIGTERM can come before main starts, before the feed has been read, or partway through it.
       143 if (ran.stdout == "" and ran.stderr == "") or ran.stdout.starts_with("0 screened") =>
         expect Peers.batches.is_empty()
-      137 | 143 => expect_whole_marks(ran.stdout, :stopped, screened_count(ran.stdout))
+      137 | 143 => expect_mixed_feed_report(ran.stdout, :stopped, screened_count(ran.stdout))
       else => {
-        expect_whole_marks(ran.stdout, :lookup_failed)
+        expect_mixed_feed_report(ran.stdout, :lookup_failed)
         expect ran.exit_code == if ran.stdout.contains("its lookup failed") { 1 } else { 0 }
       }
     }
@@ -605,7 +605,7 @@ test "an ending such as .co.uk doesn't complete a mark" with scenarios {
   })
 }
 
-test "a match before such an ending is explained as any other" with scenarios {
+test "a match before an ending such as .co.uk is explained as any other" with scenarios {
   expect_example(Example {
     marks: ["Tesco,Tesco Stores Ltd", "Stays.com,Stays BV"],
     feed: ["tesco.co.uk", "tecso.co.uk", "tesco-shop.com.au", "mystays.com.au"],
@@ -822,7 +822,7 @@ test "a swap may move a lookalike" with scenarios {
   })
 }
 
-test "--json shows such a swap as one edit" with scenarios {
+test "--json shows a swap that moves a lookalike as one edit" with scenarios {
   events = [
     `{"event":"owned","name":"citreon.com","registered":"citreon.com",`
       + `"mark":"Citroën","mark_letters":"citroën","score":64,`
@@ -1012,7 +1012,8 @@ test "a piece that imitates the mark keeps its name from being a coincidence" wi
   })
 }
 
-test "so does a piece that has added words of its own" with scenarios {
+test "a piece that imitates the mark, even with added words, rules out a coincidence"
+    with scenarios {
   expect_example(Example {
     marks: ["Apple,Apple Inc"],
     words: "pineapple\njuice\nstore\n",
@@ -1130,7 +1131,7 @@ test "--json says how each coincidence reads, and how many names are only that" 
   })
 }
 
-test "--json says how the owner's coincidence reads too" with scenarios {
+test "--json says how a coincidence reads even if it's the owner's" with scenarios {
   run_as_written()
   with_tool(() => {
     scenarios.write_file("words", "pacmen\n")
@@ -1410,7 +1411,7 @@ table AcmeStem | text: Str {
 
 type Holdings = List<(AcmeStem, Registrant)> where it.size <= 12
 
-test "a list changes no lookup, and the report is as if the service had withheld its stand-ins" (
+test "proxies change no lookup, and the report is as if the service had withheld its stand-ins" (
   holdings: Holdings,
   phrases: Set<Phrase>,
 ) with scenarios {
