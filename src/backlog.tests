@@ -1,4 +1,9 @@
-import ./samples
+import server/scenarios { Peers, run_command, start_command }
+import ./main { with_tool }
+import ./samples { flood }
+import ./service { Service }
+
+with Peers = Service {}
 
 // Returns the names that were dropped.
 fn Backlog.add_names(edit self, names: [Str]) -> List<Text> {
@@ -67,4 +72,29 @@ test "acts like a list that's searched each time" (limit: Few, actions: List<Act
 
     expect backlog.size() == model.size
   }
+}
+
+test "a flood loses its weakest names, and no whole mark" with scenarios {
+  with_tool(() => {
+    (limit, lookalikes, typos) = each((0, 0, 0), (30, 6, 0), (40, 12, 4), (48, 12, 12))
+    printed = run_command("screen marks --backlog {limit}", input: flood()).stdout
+    expect printed.count("  acme.t") == 12 and not printed.contains(".org")
+    expect printed.count("  acm3.t") == lookalikes and printed.count("  acne.t") == typos
+    expect printed.ends_with("12 held by the mark's owner, {24 - lookalikes - typos} dropped\n")
+  })
+}
+
+test "the feed is read during a lookup, and related names gather for the next" with scenarios {
+  with_tool(() => {
+    Peers.delay_ms = 15_000
+    process = start_command("screen marks --rate 6 --batch 2")
+    for name in ["acme.a", "acne.b", "n0rthwind.c", "acme.d"] {
+      process.type_text("{name}\n")
+      scenarios.wait(1s)
+    }
+
+    process.close_input()
+    expect process.wait_for_exit(1m) == 0
+    expect Peers.batches.map(batch => batch.join(" ")) == ["acme.a", "acme.d acne.b", "n0rthwind.c"]
+  })
 }

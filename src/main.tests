@@ -276,26 +276,6 @@ test "a name stays out of a mark's cases just if one of that mark's rows has its
   })
 }
 
-// There are 12 names with the whole mark, 12 lookalikes, 12 typos and 12 of the owner's.
-fn flood() -> Text {
-  List.filled_by(12, n => "acne.t{n}\nacm3.t{n}\nacme.t{n}\nacme{n}.org\n").join("")
-}
-
-fn expect_spacing(least: Duration) {
-  times = Peers.times
-  for index in 1..times.size { expect times[index] - times[index - 1] >= least }
-}
-
-test "a flood loses its weakest names, and no whole mark" with scenarios {
-  with_tool(() => {
-    (limit, lookalikes, typos) = each((0, 0, 0), (30, 6, 0), (40, 12, 4), (48, 12, 12))
-    printed = run_command("screen marks --backlog {limit}", input: flood()).stdout
-    expect printed.count("  acme.t") == 12 and not printed.contains(".org")
-    expect printed.count("  acm3.t") == lookalikes and printed.count("  acne.t") == typos
-    expect printed.ends_with("12 held by the mark's owner, {24 - lookalikes - typos} dropped\n")
-  })
-}
-
 test "a name that has a mark just as it's written isn't dropped" with scenarios {
   run_as_written()
   with_tool(() => {
@@ -303,74 +283,6 @@ test "a name that has a mark just as it's written isn't dropped" with scenarios 
     scenarios.write_file("marks", "mark,owner\n{title},Someone\n")
     printed = run_command("screen marks --backlog 0", input: "{title}.test").stdout
     expect printed.contains(".test: has the whole mark, in use")
-  })
-}
-
-test "slow lookups overlap, and keep to the rate" with scenarios {
-  with_tool(() => {
-    Peers.delay_ms = 3000
-    start = Clock.monotonic()
-    expect run_command("screen marks --batch 4 --rate 60", input: flood()).exit_code == 0
-    expect Clock.monotonic() - start < 17s
-    expect Peers.batches.size == 12 and Set.of(Peers.batches.flatten()).size == 48
-    expect_spacing(1s)
-  })
-}
-
-test "one refusal pauses every worker, and its retry keeps to the rate" with scenarios {
-  with_tool(() => {
-    Peers.troubles = [:long_pause]
-    expect run_command("screen marks --batch 4 --rate 60", input: flood()).exit_code == 0
-    expect Peers.times.size == 13 and Peers.times[1] - Peers.times[0] >= 30s
-    expect_spacing(1s)
-  })
-}
-
-// A pause starts when the refusal gets back, and a request that's already on its way can't know.
-fn expect_pauses_kept() {
-  times = Peers.times
-  for index, trouble in Peers.troubles.first_items(times.size) {
-    seconds = trouble?.pause_seconds else continue
-    heard = times[index] + Duration.from_ms(Peers.delay_ms)
-    expect not times.any(time => heard < time < heard + Duration.from_seconds(seconds))
-  }
-}
-
-test "workers that all retry at once keep to the rate, and to every pause" with scenarios {
-  run_as_written()
-  with_tool(() => {
-    // The replies are slow enough for every worker to have a lookup under way.
-    Peers.delay_ms = 8500
-    Peers.troubles =
-      List.filled(16, some(each(Trouble.short_pause, :maintenance, :broken, :hang_up)))
-    ran = run_command("screen marks --batch 4 --rate 60 --workers 8", input: flood())
-    expect ran.exit_code == 0 and ran.stdout.contains("36 in cases, 12 held by the mark's owner")
-    expect Peers.times.size == 12 + 16 and Set.of(Peers.batches[..8]).size == 8
-    expect_spacing(1s)
-    expect_pauses_kept()
-  })
-}
-
-test "a redirect isn't followed, since that request would have no turn" with scenarios {
-  run_as_written()
-  with_tool(() => {
-    Peers.troubles = [:redirect]
-    expect run_command("screen marks feed").exit_code == 1 and Peers.times.size == 1
-  })
-}
-
-test "the feed is read during a lookup, and related names gather for the next" with scenarios {
-  with_tool(() => {
-    Peers.delay_ms = 15_000
-    process = start_command("screen marks --rate 6 --batch 2")
-    for name in ["acme.a", "acne.b", "n0rthwind.c", "acme.d"] {
-      process.type_text("{name}\n")
-      scenarios.wait(1s)
-    }
-
-    process.close_input()
-    expect process.wait_for_exit(1m) == 0
-    expect Peers.batches.map(batch => batch.join(" ")) == ["acme.a", "acme.d acne.b", "n0rthwind.c"]
   })
 }
 

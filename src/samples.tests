@@ -77,3 +77,8 @@ fn with_slip(text: Str, slip: Slip) -> Text {
 
   domains.text_of(chars)
 }
+
+// A feed that has 12 names with the whole mark, 12 lookalikes, 12 typos and 12 of the owner's.
+pub fn flood() -> Text {
+  List.filled_by(12, n => "acne.t{n}\nacm3.t{n}\nacme.t{n}\nacme{n}.org\n").join("")
+}
