@@ -1,4 +1,9 @@
+import server/scenarios { Peers, run_command }
+import ./main { with_tool }
 import ./samples { held_by }
+import ./service { Service }
+
+with Peers = Service {}
 
 // Returns the number of each case that the name went into.
 fn Casebook.file_name(edit self, name: Str, finding: Finding) -> List<Int> {
@@ -21,6 +26,58 @@ test "owning one mark doesn't excuse a name from another's case" {
   var book = Casebook()
   expect book.file_name("acme-northwind.test", held_by("Acme Ltd")) == [1]
   expect book.exhibits[0].found.mark.title == "Northwind"
+}
+
+// Two spellings are of one party if they have the same number. That's written by hand, since the
+// claims about owners use the program's own `holder_key`.
+table Holder       | text: Str               | party: Int {
+  plain            | "Émile Kay Ltd"         | 1
+  capitals         | "ÉMILE KAY LTD"         | 1
+  padded           | " émile kay ltd\u{a0}"  | 1
+  combining_accent | "E\u{301}mile Kay Ltd"  | 1
+  no_accent        | "Emile Kay Ltd"         | 2
+  cyrillic_a       | "Émile K\u{430}y Ltd"   | 3
+  wide_k           | "Émile Ｋay Ltd"        | 4
+  invisible_joiner | "Émile K\u{200d}ay Ltd" | 5
+  no_space         | "ÉmileKay Ltd"          | 6
+  comma            | "Émile Kay, Ltd"        | 7
+  shorter          | "Émile Kay"             | 8
+  longer           | "Émile Kay Ltd 2"       | 9
+}
+
+table Title       | text: Str    | letters: Str {
+  acme            | "Acme"       | "acme"
+  acme_registered | "ACME®"      | "acme"
+  finch           | "Blue Finch" | "bluefinch"
+  finch_hyphen    | "blue-finch" | "bluefinch"
+}
+
+type Rows = List<(Title, Holder)> where 1 <= it.size <= 6
+
+test "a name stays out of a mark's cases just if one of that mark's rows has its holder" (
+  rows: Rows,
+) with scenarios {
+  run_as_written()
+  with_tool(() => {
+    listed = rows.map(((title, owner)) => "{title.text},\"{owner.text}\"\n")
+    scenarios.write_file("marks", "mark,owner\n{listed.join("")}")
+    names = Holder.all.map(holder => "acme-bluefinch.{holder.name}")
+    Peers.other_holders = Map.of(Holder.all, holder => (names[Int(holder)], holder.text))
+    lines = run_command("screen marks --json --batch 5", input: names.join("\n")).stdout.lines()
+
+    for letters, own_rows in rows.group_by(((title, _)) => "{title.letters}") {
+      for holder in Holder.all {
+        is_owner = own_rows.any(((_, owner)) => owner.party == holder.party)
+        about = lines.filter(line => {
+          line.contains("\"name\":\"{names[Int(holder)]}\"")
+            and line.contains("\"mark_letters\":\"{letters}\"")
+        })
+
+        expect about is [line]
+          and line.starts_with(if is_owner { `{"event":"owned"` } else { `{"event":"filed"` })
+      }
+    }
+  })
 }
 
 test "names share a case if they have the same mark and holder" {

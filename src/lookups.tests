@@ -1,6 +1,11 @@
 import web
+import server/scenarios { Peers, run_command, set_peer }
+import ./main { with_tool }
 import ./registry { RemoteRegistry }
 import ./samples { held_by }
+import ./service { Service }
+
+with Peers = Service {}
 
 const one_record = `{"records":{"a.test":{"holder":"Mallory","in_use":true}}}`
 
@@ -91,4 +96,40 @@ test "it waits as long as the service asks" {
   busy = web.reply(each(429, 503), headers: [("retry-after", "90")])
   _ = looked_up(["a.test"], [busy, web.reply(200, one_record)])
   expect 90s <= Clock.monotonic() - start < 92s
+}
+
+test "a name is still reported when the service refuses or is down" with scenarios {
+  with_tool(() => {
+    status = each(403, 500)
+    set_peer("registry", :status(status))
+    ran = run_command("screen marks feed")
+    expect ran.exit_code == 1 and ran.stdout.contains("acm3.test: scores 93, its lookup failed")
+    expect ran.stderr.contains("a lookup failed: the service answered {status}")
+  })
+}
+
+test "a record that can't be read fails only its own name, and the run says so" with scenarios {
+  run_as_written()
+  with_tool(() => {
+    Peers.fixed_reply = `{"records":{"acme.com":{"holder":"Acme Ltd","in_use":true},"acme-a.com":`
+      + each(`{"holder":"X","in_use":null}`, `null`, `{"holder":"X"}`)
+      + `,"acme-b.com":{"holder":"Mallory","in_use":true},"unasked.com":null}}`
+    ran = run_command("screen marks", input: "acme.com\nacme-a.com\nacme-b.com\n")
+    expect ran.stdout == """
+      Case 2: Acme, held by Mallory (1 name, 1 known to be in use)
+        acme-b.com: has the whole mark, in use
+          at 5, remove the added "-b"
+          at 7, remove the ending ".com"
+
+      Case 1: Acme, holder not confirmed (1 name, 0 known to be in use)
+        acme-a.com: has the whole mark, its lookup failed
+          at 5, remove the added "-a"
+          at 7, remove the ending ".com"
+
+      3 screened, 3 close: 2 in cases, 1 held by the mark's owner, 0 dropped
+
+      """
+    expect ran.exit_code == 1 and Peers.batches.size == 1
+    expect ran.stderr == "lookalike: the service's record for acme-a.com can't be read\n"
+  })
 }

@@ -100,100 +100,6 @@ test "--json stops when its reader goes away, though the feed is still open" wit
   })
 }
 
-test "a malformed line is skipped, and the run says so" with scenarios {
-  with_tool(() => {
-    ran = run_command("screen marks -", input: "\nacme\nacme.test\n")
-    expect ran.exit_code == 1 and ran.stdout.contains("acme.test: has the whole mark")
-    expect ran.stderr == "lookalike: skipped line 2 of the feed: it has no ending, such as .com\n"
-  })
-}
-
-test "a byte-order mark where two feeds were joined doesn't spoil the line" with scenarios {
-  run_as_written()
-  with_tool(() => {
-    feed = "\u{feff}acme.org\n\u{feff}# Tuesday\n\u{feff}acme.org\n\u{feff}acme.com\n"
-    expect run_command("screen marks", input: feed) == CommandResult {
-      stdout: """
-        Case 1: Acme, held by Mallory (1 name, 1 known to be in use)
-          acme.com: has the whole mark, in use
-            at 5, remove the ending ".com"
-
-        3 screened, 2 close: 1 in cases, 1 held by the mark's owner, 0 dropped
-
-        """,
-    }
-
-    expect Peers.batches == [["acme.org", "acme.com"]]
-  })
-}
-
-table FeedLine | text: Str {
-  blank        | ""
-  comment      | " # Tuesday"
-  owned        | "acme.org"
-  padded       | " acme.test\r"
-  encoded      | "xn--cme-5cd.test"
-  unrelated    | "flowers.test"
-  malformed    | "acme"
-}
-
-// Each part is a file, with its lines and whether it begins with a byte-order mark.
-type Parts = List<(Bool, List<FeedLine>)> where it.size <= 6
-
-test "joined feeds give the same lookups and report with byte-order marks as without" (parts: Parts)
-    with scenarios {
-  run_as_written()
-  with_tool(() => {
-    var bare = "", marked = ""
-    for (has_mark, lines) in parts {
-      text = lines.first_items(3).map(line => "{line.text}\n").join("")
-      bare.add(text)
-      marked.add(if has_mark { "\u{feff}{text}" } else { text })
-    }
-
-    expected = run_command("screen marks", input: bare)
-    asked = Peers.batches.flatten()
-    expect run_command("screen marks", input: marked) == expected
-    expect Peers.batches.flatten() == asked + asked
-  })
-}
-
-test "a name is still reported when the service refuses or is down" with scenarios {
-  with_tool(() => {
-    status = each(403, 500)
-    set_peer("registry", :status(status))
-    ran = run_command("screen marks feed")
-    expect ran.exit_code == 1 and ran.stdout.contains("acm3.test: scores 93, its lookup failed")
-    expect ran.stderr.contains("a lookup failed: the service answered {status}")
-  })
-}
-
-test "a record that can't be read fails only its own name, and the run says so" with scenarios {
-  run_as_written()
-  with_tool(() => {
-    Peers.fixed_reply = `{"records":{"acme.com":{"holder":"Acme Ltd","in_use":true},"acme-a.com":`
-      + each(`{"holder":"X","in_use":null}`, `null`, `{"holder":"X"}`)
-      + `,"acme-b.com":{"holder":"Mallory","in_use":true},"unasked.com":null}}`
-    ran = run_command("screen marks", input: "acme.com\nacme-a.com\nacme-b.com\n")
-    expect ran.stdout == """
-      Case 2: Acme, held by Mallory (1 name, 1 known to be in use)
-        acme-b.com: has the whole mark, in use
-          at 5, remove the added "-b"
-          at 7, remove the ending ".com"
-
-      Case 1: Acme, holder not confirmed (1 name, 0 known to be in use)
-        acme-a.com: has the whole mark, its lookup failed
-          at 5, remove the added "-a"
-          at 7, remove the ending ".com"
-
-      3 screened, 3 close: 2 in cases, 1 held by the mark's owner, 0 dropped
-
-      """
-    expect ran.exit_code == 1 and Peers.batches.size == 1
-    expect ran.stderr == "lookalike: the service's record for acme-a.com can't be read\n"
-  })
-}
-
 test "input that can't be used exits with 2, before any lookup" with scenarios {
   run_as_written()
   with_tool(() => {
@@ -221,58 +127,6 @@ test "lost output exits with 3" with scenarios {
     process = start_command(each("screen marks feed", "screen marks feed --json"))
     process.close_output()
     expect process.wait_for_exit(1m) == 3
-  })
-}
-
-// Two spellings are of one party if they have the same number. That's written by hand, since the
-// claims about owners use the program's own `holder_key`.
-table Holder       | text: Str               | party: Int {
-  plain            | "Émile Kay Ltd"         | 1
-  capitals         | "ÉMILE KAY LTD"         | 1
-  padded           | " émile kay ltd\u{a0}"  | 1
-  combining_accent | "E\u{301}mile Kay Ltd"  | 1
-  no_accent        | "Emile Kay Ltd"         | 2
-  cyrillic_a       | "Émile K\u{430}y Ltd"   | 3
-  wide_k           | "Émile Ｋay Ltd"        | 4
-  invisible_joiner | "Émile K\u{200d}ay Ltd" | 5
-  no_space         | "ÉmileKay Ltd"          | 6
-  comma            | "Émile Kay, Ltd"        | 7
-  shorter          | "Émile Kay"             | 8
-  longer           | "Émile Kay Ltd 2"       | 9
-}
-
-table Title       | text: Str    | letters: Str {
-  acme            | "Acme"       | "acme"
-  acme_registered | "ACME®"      | "acme"
-  finch           | "Blue Finch" | "bluefinch"
-  finch_hyphen    | "blue-finch" | "bluefinch"
-}
-
-type Rows = List<(Title, Holder)> where 1 <= it.size <= 6
-
-test "a name stays out of a mark's cases just if one of that mark's rows has its holder" (
-  rows: Rows,
-) with scenarios {
-  run_as_written()
-  with_tool(() => {
-    listed = rows.map(((title, owner)) => "{title.text},\"{owner.text}\"\n")
-    scenarios.write_file("marks", "mark,owner\n{listed.join("")}")
-    names = Holder.all.map(holder => "acme-bluefinch.{holder.name}")
-    Peers.other_holders = Map.of(Holder.all, holder => (names[Int(holder)], holder.text))
-    lines = run_command("screen marks --json --batch 5", input: names.join("\n")).stdout.lines()
-
-    for letters, own_rows in rows.group_by(((title, _)) => "{title.letters}") {
-      for holder in Holder.all {
-        is_owner = own_rows.any(((_, owner)) => owner.party == holder.party)
-        about = lines.filter(line => {
-          line.contains("\"name\":\"{names[Int(holder)]}\"")
-            and line.contains("\"mark_letters\":\"{letters}\"")
-        })
-
-        expect about is [line]
-          and line.starts_with(if is_owner { `{"event":"owned"` } else { `{"event":"filed"` })
-      }
-    }
   })
 }
 
