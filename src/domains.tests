@@ -4,19 +4,6 @@ test "case, surrounding spaces and a final dot don't matter" {
   expect domain.ending_at == 8
 }
 
-fn ending_of(name: Str) -> Text {
-  domain = parse(name)
-  text_of(domain.chars[domain.ending_at..])
-}
-
-test "an ending is two labels only if they're like co.uk, and follow another" {
-  second = each("co", "com", "net", "org", "gov", "edu", "ac")
-  expect ending_of("a.{second}.nz") == ".{second}.nz" and ending_of("{second}.nz") == ".nz"
-  expect ending_of("a.{second}.{second}.nz") == ".{second}.nz"
-  expect ending_of("a.ne.jp") == ".jp" and ending_of("a.x{second}.nz") == ".nz"
-  for last in ["n", "nzl", "n2", "рф"] { expect ending_of("a.{second}.{last}") == ".{last}" }
-}
-
 test "each spelling of an international name is shown alike" {
   spelling = each("xn--bcher-kva.test", "XN--BCHER-KVA.test", "BÜCHER.test", "bu\u{308}cher.test")
   expect parse(spelling).shown() == "bücher.test"

@@ -1,7 +1,7 @@
 import ./plain
 import ./samples { Slips, Word }
 
-fn score(name: Str, title: Str) -> Score? {
+pub fn score(name: Str, title: Str) -> Score? {
   compare(samples.domain(name), samples.mark_list([title])[0])?.score
 }
 
@@ -10,36 +10,6 @@ test "a name with the whole mark has the top score, wherever the mark is" {
   expect score(name, "Acme") == 100
   expect score(each("blue-finch.test", "bluefinch.test"), "Blue Finch") == 100
   expect score("taxis.test", "X") == 100
-}
-
-test "the ending is only searched for a mark that has one" {
-  expect score("flowers.shop", "Shop") is none
-  expect score("estates.com", "Tesco") is none
-  expect score(each("mystays.com", "stays-com.test"), "Stays.com") == 100
-  expect score("st4ys.com", "Stays.com") == 96
-}
-
-test "only an exact mark runs into the ending" {
-  expect score(each("1nstagr.am", "instagr.an", "myinstagr.am", "instagr.amp"), "Instagram") is none
-  expect score(each("my_instagr.am", "my♥instagr.am", "in.sta-gr.am"), "Instagram") == 100
-}
-
-test "a mark that's whole before the ending is explained there, though it runs into it too" {
-  found = compare(samples.domain("mytesco.tes.co"), samples.mark_list(["Tesco"])[0])
-  expect found?.edits.map(change => domains.text_of(change.from)) == ["my", ".tes", ".co"]
-}
-
-test "what follows a mark is added words up to the name's ending, and the ending from there" {
-  (title, start) = each(("Acme", "acme"), ("Acme", "my.acm3"), ("Acme.co", "acme.co"))
-  rest = each("", "m", "-", "-shop") + each("", ".com", ".evil.co") + each(".uk", ".xyz")
-  found = compare(samples.domain(start + rest), samples.mark_list([title])[0])
-    else panic("the name is close")
-
-  cut = max(plain.stem_of(start + rest).size - start.size, 0)
-  expected = [("added_words", rest[..cut]), ("ending", rest[cut..])]
-  after = found.edits.filter(change => change.at >= start.size)
-  expect after.map(change => "{change.kind.name} {domains.text_of(change.from)}")
-    == expected.filter(((_, text)) => text != "").map(((kind, text)) => "{kind} {text}")
 }
 
 test "lookalikes beat swaps, which beat other typos, and added words weaken each" {

@@ -61,7 +61,7 @@ test "the index misses no match for a mark of any length" {
 }
 
 // Returns the title and score of each match. The titles have to be spelled as their letters are.
-fn expect_plain_scores(watchlist: Watchlist, name: Str) -> List<(Text, Int)> {
+pub fn expect_plain_scores(watchlist: Watchlist, name: Str) -> List<(Text, Int)> {
   expected = watchlist.marks.filter_map(mark => (mark.title, try plain.score(name, mark.title)))
   found = watchlist.screen(samples.domain(name))
   expect found.map(each => (each.mark.title, Int(each.score))) == expected
@@ -81,18 +81,6 @@ test "every short slip, at either end of a mark or inside it, scores as in a pla
   watchlist = Watchlist(samples.mark_list(titles.map(title => title[..])))
   for word in every_word("{letters}-", 3) {
     _ = expect_plain_scores(watchlist, "{before}{word}{after}.test")
-  }
-}
-
-test "wherever a mark lies around a name's ending, it scores as in a plain search" {
-  middle = each("", ".co", ".com", ".net", ".org", ".gov", ".edu", ".ac", ".c0", ".co-", ".co.co")
-  letters = middle.replace(".", "").replace("-", "")
-  titles = ["tes{letters}", "tes{letters}uk", "tes{letters}u", "s{letters}", "{letters}uk", "co"]
-  watchlist = Watchlist(samples.mark_list(titles.map(title => title[..])))
-  for first in ["tes", "my-tes", "my.tes", "estates", "te-s", "tes-", "tse", "co", "x--", "tesco"] {
-    for last in ["uk", "co", "com", "u", "u0", "uñ", "ñ", "-uk", "uk-", "u-k"] {
-      _ = expect_plain_scores(watchlist, "{first}{middle}.{last}")
-    }
   }
 }
 
