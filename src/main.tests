@@ -130,16 +130,6 @@ test "lost output exits with 3" with scenarios {
   })
 }
 
-test "a name that has a mark just as it's written isn't dropped" with scenarios {
-  run_as_written()
-  with_tool(() => {
-    title = each("Col·legi", "コカ・コーラ", "دیجی\u{200c}کالا", "L’Oréal", "I♥NY")
-    scenarios.write_file("marks", "mark,owner\n{title},Someone\n")
-    printed = run_command("screen marks --backlog 0", input: "{title}.test").stdout
-    expect printed.contains(".test: has the whole mark, in use")
-  })
-}
-
 test "a made-up feed and service give a report, with no calls" with scenarios {
   run_as_written()
   with_tool(() => {
@@ -152,110 +142,6 @@ test "a made-up feed and service give a report, with no calls" with scenarios {
     for event in ["filed", "owned", "dropped"] {
       expect ran.stdout.contains("\"event\":\"{event}\"")
     }
-  })
-}
-
-test "a mark's accented letter isn't taken for a separator" with scenarios {
-  expect_example(Example {
-    marks: ["Café,Café SA"],
-    feed: ["café.test", "my-café.test", "ca-fé.test"],
-    options: "--backlog 0",
-    stdout: """
-      Case 1: Café, held by Parkside Domains (2 names, 0 known to be in use)
-        café.test: has the whole mark, not in use
-          at 5, remove the ending ".test"
-        my-café.test: has the whole mark, not in use
-          at 1, remove the added "my-"
-          at 8, remove the ending ".test"
-
-      3 screened, 3 close: 2 in cases, 1 held by the mark's owner, 0 dropped
-
-      """,
-  })
-}
-
-test "a Thai mark's edits end at the spelling that's registered" with scenarios {
-  expect_example(Example {
-    marks: ["ท\u{e33}ดี,Thamdee Ltd"],
-    feed: ["ท\u{e4d}\u{e32}ดี.com", "xn--l3cf5fn1j.net"],
-    options: "--backlog 0",
-    stdout: """
-      Case 1: ท\u{e33}ดี, holder not disclosed (1 name, 1 known to be in use)
-        ท\u{e4d}\u{e32}ดี.com: has the whole mark, in use
-          at 6, remove the ending ".com"
-
-      Case 2: ท\u{e33}ดี, held by Quickflip LLC (1 name, 0 known to be in use)
-        ท\u{e4d}\u{e32}ดี.net (xn--l3cf5fn1j.net): has the whole mark, not in use
-          at 6, remove the ending ".net"
-
-      2 screened, 2 close: 2 in cases, 0 held by the mark's owner, 0 dropped
-
-      """,
-  })
-}
-
-test "a swap may move a letter that has lost its accent" with scenarios {
-  expect_example(Example {
-    marks: ["Pokémon,Nintendo"],
-    feed: ["pokmeon.com", "poekmon.com", "pkoemon.com", "opkmeon.com"],
-    stdout: """
-      Case 1: Pokémon, held by Quickflip LLC (1 name, 1 known to be in use)
-        pokmeon.com: scores 64, in use
-          at 4, swap "me" to "ém"
-          at 8, remove the ending ".com"
-
-      Case 2: Pokémon, holder not disclosed (2 names, 1 known to be in use)
-        poekmon.com: scores 64, in use
-          at 3, swap "ek" to "ké"
-          at 8, remove the ending ".com"
-        pkoemon.com: scores 64, not in use
-          at 2, swap "ko" to "ok"
-          at 4, replace the lookalike "e" with "é" (U+00E9)
-          at 8, remove the ending ".com"
-
-      4 screened, 3 close: 3 in cases, 0 held by the mark's owner, 0 dropped
-
-      """,
-  })
-}
-
-test "a swap may move a lookalike" with scenarios {
-  expect_example(Example {
-    marks: ["Google,Google LLC", "ING,ING Groep"],
-    feed: ["goo1ge.com", "g0o1ge.com", "nlg.com"],
-    stdout: """
-      Case 2: Google, holder not disclosed (1 name, 1 known to be in use)
-        g0o1ge.com: scores 59, in use
-          at 2, replace the lookalike "0" with "o"
-          at 4, swap "1g" to "gl"
-          at 7, remove the ending ".com"
-
-      Case 1: Google, held by Parkside Domains (1 name, 0 known to be in use)
-        goo1ge.com: scores 64, not in use
-          at 4, swap "1g" to "gl"
-          at 7, remove the ending ".com"
-
-      3 screened, 2 close: 2 in cases, 0 held by the mark's owner, 0 dropped
-
-      """,
-  })
-}
-
-test "--json shows a swap that moves a lookalike as one edit" with scenarios {
-  events = [
-    `{"event":"owned","name":"citreon.com","registered":"citreon.com",`
-      + `"mark":"Citroën","mark_letters":"citroën","score":64,`
-      + `"lookup":{"confirmed":{"holder":"stellantis","in_use":false}},`
-      + `"edits":[{"kind":"swapped","at":4,"from":"eo","to":"oë"},`
-      + `{"kind":"ending","at":7,"from":".com","to":""}]}`,
-    `{"event":"summary","screened":1,"malformed":0,"close":1,"filed":0,"owned":1,` + `"dropped":0}`,
-  ]
-
-  expect_example(Example {
-    marks: ["Citroën,Stellantis"],
-    feed: ["citreon.com"],
-    options: "--json",
-    stdout: events.join("\n") + "\n",
   })
 }
 

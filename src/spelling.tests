@@ -1,6 +1,11 @@
+import server/scenarios { Peers, run_command }
+import ./main { Example, expect_example, with_tool }
 import ./matches { compare }
 import ./samples
+import ./service { Service }
 import ./watchlist { Watchlist }
+
+with Peers = Service {}
 
 // Unicode in blocks of 4,096 code points, without most of those that are empty, private or all Han.
 const blocks: List<Int> =
@@ -117,4 +122,53 @@ test "a name that has two letters as one character is reported, wherever the mar
   for before in ["", "my", "my-"] {
     for after in ["", "up", "-up"] { expect scores(title, "{before}{title}{after}.test") is [_] }
   }
+}
+
+test "a name that has a mark just as it's written isn't dropped" with scenarios {
+  run_as_written()
+  with_tool(() => {
+    title = each("Col·legi", "コカ・コーラ", "دیجی\u{200c}کالا", "L’Oréal", "I♥NY")
+    scenarios.write_file("marks", "mark,owner\n{title},Someone\n")
+    printed = run_command("screen marks --backlog 0", input: "{title}.test").stdout
+    expect printed.contains(".test: has the whole mark, in use")
+  })
+}
+
+test "a mark's accented letter isn't taken for a separator" with scenarios {
+  expect_example(Example {
+    marks: ["Café,Café SA"],
+    feed: ["café.test", "my-café.test", "ca-fé.test"],
+    options: "--backlog 0",
+    stdout: """
+      Case 1: Café, held by Parkside Domains (2 names, 0 known to be in use)
+        café.test: has the whole mark, not in use
+          at 5, remove the ending ".test"
+        my-café.test: has the whole mark, not in use
+          at 1, remove the added "my-"
+          at 8, remove the ending ".test"
+
+      3 screened, 3 close: 2 in cases, 1 held by the mark's owner, 0 dropped
+
+      """,
+  })
+}
+
+test "a Thai mark's edits end at the spelling that's registered" with scenarios {
+  expect_example(Example {
+    marks: ["ท\u{e33}ดี,Thamdee Ltd"],
+    feed: ["ท\u{e4d}\u{e32}ดี.com", "xn--l3cf5fn1j.net"],
+    options: "--backlog 0",
+    stdout: """
+      Case 1: ท\u{e33}ดี, holder not disclosed (1 name, 1 known to be in use)
+        ท\u{e4d}\u{e32}ดี.com: has the whole mark, in use
+          at 6, remove the ending ".com"
+
+      Case 2: ท\u{e33}ดี, held by Quickflip LLC (1 name, 0 known to be in use)
+        ท\u{e4d}\u{e32}ดี.net (xn--l3cf5fn1j.net): has the whole mark, not in use
+          at 6, remove the ending ".net"
+
+      2 screened, 2 close: 2 in cases, 0 held by the mark's owner, 0 dropped
+
+      """,
+  })
 }

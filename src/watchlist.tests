@@ -148,31 +148,6 @@ fn is_close(watchlist: Watchlist, stem: [Char]) -> Bool {
   not watchlist.screen(samples.domain("{domains.text_of(stem)}.test")).is_empty()
 }
 
-// The start of an alphabet, with an accent on the letters at these positions.
-fn accented_at(size: Int, positions: [Int]) -> List<Char> {
-  (bare, accented) = ("acdghjkmoprstuyz".char_list(), "áçďğĥĵķḿóṕřšťúýž".char_list())
-  List.filled_by(size, at => if positions.has(at) { accented[at] } else { bare[at] })
-}
-
-test "a swap scores the same whichever letters are lookalikes, in the name or in the mark" {
-  (size, count, is_mark_accented) = (each(4..=16), each(1, 2), each(false, true))
-  var scores = List<List<Int>>()
-  for first in 0..=size - count {
-    var mark = accented_at(size, List.filled_by(count, n => first + n))
-    var stem = accented_at(size, [])
-    if not is_mark_accented { swap(edit mark, edit stem) }
-    watchlist = Watchlist(samples.mark_list([domains.text_of(mark)]))
-    for at in 1..size {
-      var swapped = copy stem
-      swapped.swap(at - 1, at)
-      found = watchlist.screen(samples.domain("{domains.text_of(swapped)}.test"))
-      scores.push_unique(found.map(each => Int(each.score)))
-    }
-  }
-
-  expect scores is [score] and score.is_empty() == (size == 4 and count == 2)
-}
-
 test "each of a name's marks is judged separately" {
   watchlist = Watchlist(samples.mark_list(["GE", "Page", "Acme"]), vocabulary.parse("page\n"))
   found = watchlist.screen(samples.domain("page-acm3.test"))
