@@ -1,4 +1,9 @@
+import server/scenarios { Peers, start_command }
+import ./main { Example, expect_example, with_tool }
 import ./samples { held_by }
+import ./service { Service }
+
+with Peers = Service {}
 
 fn screened(names: [Str]) -> Screened {
   Screened { names: names.size, suspects: names.map(name => samples.suspect(name)) }
@@ -127,4 +132,79 @@ test "no outcome gives a stand-in, even one that's the owner" {
   expect outcomes is [:owned(_, finding), :filed(exhibit)]
     and finding == undisclosed
     and exhibit.finding == undisclosed
+}
+
+test "coincidences leave the backlog's room to an imitation" with scenarios {
+  expect_example(Example {
+    marks: ["GE,General Electric", "PayPal,PayPal Inc"],
+    words: "page\ncount\nlarge\nimages\n",
+    feed: ["pagecount.com", "large.net", "images.org", "paypl.net", "paypa1.net"],
+    options: "--backlog 1",
+    stdout: """
+      Case 1: PayPal, held by Quickflip LLC (1 name, 0 known to be in use)
+        paypa1.net: scores 95, not in use
+          at 6, replace the lookalike "1" with "l"
+          at 7, remove the ending ".net"
+
+      Case 2: GE, coincidences (3 names, 2 known to be in use)
+        pagecount.com: reads as page + count, held by Quickflip LLC, in use
+          at 1, remove the added "pa"
+          at 5, remove the added "count"
+          at 10, remove the ending ".com"
+        images.org: reads as images, held by Parkside Domains, in use
+          at 1, remove the added "ima"
+          at 6, remove the added "s"
+          at 7, remove the ending ".org"
+        large.net: reads as large, held by Parkside Domains, not in use
+          at 1, remove the added "lar"
+          at 6, remove the ending ".net"
+
+      5 screened, 5 close: 4 in cases (3 only as coincidences), 0 held by the mark's owner, 1 dropped
+
+      """,
+  })
+}
+
+test "an imitation with a coincidence is set aside, and not dropped" with scenarios {
+  expect_example(Example {
+    marks: ["GE,General Electric", "PayPal,PayPal Inc"],
+    words: "page\n",
+    feed: ["paypa1-page.com", "paypa1.net"],
+    options: "--backlog 0",
+    stdout: """
+      Case 2: PayPal, held by J. Mallory (1 name, 1 known to be in use)
+        paypa1-page.com: scores 91, in use
+          at 6, replace the lookalike "1" with "l"
+          at 7, remove the added "-page"
+          at 12, remove the ending ".com"
+
+      Case 1: GE, coincidences (1 name, 1 known to be in use)
+        paypa1-page.com: reads as paypa1 + page, held by J. Mallory, in use
+          at 1, remove the added "paypa1-pa"
+          at 12, remove the ending ".com"
+
+      2 screened, 2 close: 1 in cases (0 only as coincidences), 0 held by the mark's owner, 1 dropped
+
+      """,
+  })
+}
+
+test "names that are set aside are looked up while the feed is open, behind later ones"
+    with scenarios {
+  run_as_written()
+  with_tool(() => {
+    scenarios.write_file("words", "pacmen\n")
+    Peers.delay_ms = 15_000
+    process = start_command("screen marks --words words --rate 6 --batch 2 --backlog 1")
+    for name in ["pacmen.a", "pacmen.b", "pacmen.c", "acne.d", "pacmen.e"] {
+      process.type_text("{name}\n")
+      scenarios.wait(1s)
+    }
+
+    scenarios.wait(1m)
+    expect Peers.batches.map(batch => batch.join(" "))
+      == ["pacmen.a", "acne.d pacmen.b", "pacmen.c pacmen.e"]
+    process.close_input()
+    expect process.wait_for_exit(1m) == 0
+  })
 }

@@ -147,9 +147,3 @@ test "a mark is found through any typos that its size allows, and through no mor
 fn is_close(watchlist: Watchlist, stem: [Char]) -> Bool {
   not watchlist.screen(samples.domain("{domains.text_of(stem)}.test")).is_empty()
 }
-
-test "each of a name's marks is judged separately" {
-  watchlist = Watchlist(samples.mark_list(["GE", "Page", "Acme"]), vocabulary.parse("page\n"))
-  found = watchlist.screen(samples.domain("page-acm3.test"))
-  expect found.map(each => each.reads_as) == [some(["page", "acm3"]), none, none]
-}
