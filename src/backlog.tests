@@ -1,5 +1,5 @@
 import server/scenarios { Peers, run_command, start_command }
-import ./main { with_tool }
+import ./main { Example, expect_example, with_tool }
 import ./samples { flood }
 import ./service { Service }
 
@@ -96,5 +96,35 @@ test "the feed is read during a lookup, and related names gather for the next" w
     process.close_input()
     expect process.wait_for_exit(1m) == 0
     expect Peers.batches.map(batch => batch.join(" ")) == ["acme.a", "acme.d acne.b", "n0rthwind.c"]
+  })
+}
+
+test "a name that was dropped isn't taken again" with scenarios {
+  events = [
+    `{"event":"dropped","name":"4cme.com","registered":"4cme.com",`
+      + `"mark":"Acme","mark_letters":"acme","score":93,`
+      + `"edits":[{"kind":"lookalike","at":0,"from":"4","to":"a"},`
+      + `{"kind":"ending","at":4,"from":".com","to":""}]}`,
+    `{"event":"dropped","name":"acne.com","registered":"acne.com",`
+      + `"mark":"Acme","mark_letters":"acme","score":50,`
+      + `"edits":[{"kind":"wrong_letter","at":2,"from":"n","to":"m"},`
+      + `{"kind":"ending","at":4,"from":".com","to":""}]}`,
+    `{"event":"filed","case":1,"name":"acme.com","registered":"acme.com",`
+      + `"mark":"Acme","mark_letters":"acme","score":100,`
+      + `"lookup":{"confirmed":{"holder":"Quickflip LLC","in_use":false}},`
+      + `"edits":[{"kind":"ending","at":4,"from":".com","to":""}]}`,
+    `{"event":"filed","case":2,"name":"acm3.com","registered":"acm3.com",`
+      + `"mark":"Acme","mark_letters":"acme","score":93,`
+      + `"lookup":{"confirmed":{"holder":"Parkside Domains","in_use":false}},`
+      + `"edits":[{"kind":"lookalike","at":3,"from":"3","to":"e"},`
+      + `{"kind":"ending","at":4,"from":".com","to":""}]}`,
+    `{"event":"summary","screened":5,"malformed":0,"close":4,"filed":2,"owned":0,"dropped":2}`,
+  ]
+
+  expect_example(Example {
+    marks: ["Acme,Acme Corp"],
+    feed: ["acme.com", "acm3.com", "4cme.com", "acne.com", "4cme.com"],
+    options: "--backlog 2 --json",
+    stdout: events.join("\n") + "\n",
   })
 }

@@ -205,3 +205,48 @@ test "only the ending, or what the mark leaves of it, is called the ending" with
     stdout: events.join("\n") + "\n",
   })
 }
+
+test "labels after the mark cost nothing, unlike those before it and other added words"
+    with scenarios {
+  expect_example(Example {
+    marks: ["PayPal,PayPal Inc", "Acme.co,Acme Corp"],
+    feed: [
+      "paypal-.com", "paypa1.evil.net", "evil.paypa1.com", "paypa1-evil.com", "paypa1evil.com",
+      "acme.com",
+    ],
+    stdout: """
+      Case 3: PayPal, held by J. Mallory (1 name, 1 known to be in use)
+        evil.paypa1.com: scores 91, in use
+          at 1, remove the added "evil."
+          at 11, replace the lookalike "1" with "l"
+          at 12, remove the ending ".com"
+
+      Case 2: PayPal, held by Parkside Domains (2 names, 1 known to be in use)
+        paypa1-evil.com: scores 91, in use
+          at 6, replace the lookalike "1" with "l"
+          at 7, remove the added "-evil"
+          at 12, remove the ending ".com"
+        paypa1.evil.net: scores 95, not in use
+          at 6, replace the lookalike "1" with "l"
+          at 7, remove the added ".evil"
+          at 12, remove the ending ".net"
+
+      Case 1: PayPal, held by Quickflip LLC (2 names, 1 known to be in use)
+        paypa1evil.com: scores 86, in use
+          at 6, replace the lookalike "1" with "l"
+          at 7, remove the added "evil"
+          at 11, remove the ending ".com"
+        paypal-.com: has the whole mark, not in use
+          at 7, remove the added "-"
+          at 8, remove the ending ".com"
+
+      Case 4: Acme.co, held by Quickflip LLC (1 name, 0 known to be in use)
+        acme.com: has the whole mark, not in use
+          at 5, remove the separator "."
+          at 8, remove the ending "m"
+
+      6 screened, 6 close: 6 in cases, 0 held by the mark's owner, 0 dropped
+
+      """,
+  })
+}

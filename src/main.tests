@@ -17,12 +17,15 @@ pub fn with_tool(scene: fn()) {
 
 // A run against the made-up service, and all that it prints.
 pub data Example {
-  marks: List<Text>,  // The rows of the CSV, each a mark and its owner.
+  columns: Text = "mark,owner",
+  marks: List<Text>,  // The rest of the CSV's rows.
   words: Text? = none,
   proxies: Text? = none,
   feed: List<Text>,
   options: Text = "",
   stdout: Text,
+  stderr: Text = "",
+  exit_code: Int = 0,
 }
 
 // Runs it with the feed in a file, and again with the feed on standard input.
@@ -37,8 +40,13 @@ pub fn expect_example(example: Example) {
 
     feed = "{example.feed.join("\n")}\n"
     scenarios.write_file("feed", feed)
-    scenarios.write_file("marks", "mark,owner\n{example.marks.join("\n")}\n")
-    expected = CommandResult { stdout: example.stdout }
+    scenarios.write_file("marks", "{example.columns}\n{example.marks.join("\n")}\n")
+    expected = CommandResult {
+      exit_code: example.exit_code,
+      stdout: example.stdout,
+      stderr: example.stderr,
+    }
+
     expect run_command("screen marks feed {options}") == expected
     expect run_command("screen marks {options}", input: feed) == expected
   })
@@ -155,6 +163,16 @@ test "a made-up feed and service give a report, with no calls" with scenarios {
     expect ran.exit_code == 0 and ran.stderr == "" and Peers.batches.is_empty()
     for event in ["filed", "owned", "dropped"] {
       expect ran.stdout.contains("\"event\":\"{event}\"")
+    }
+  })
+}
+
+test "a seed always gives the same made-up feed" with scenarios {
+  run_as_written()
+  with_tool(() => {
+    scenarios.write_file("marks", "mark,owner\nAcme,Acme Corp\n")
+    expect run_command("invent marks --count 4 --seed 16") == CommandResult {
+      stdout: "studio-acme.invalid\ndosupohushop.test\nbilitekisi-my.test\nrabokapenu.example\n",
     }
   })
 }

@@ -1,3 +1,9 @@
+import server/scenarios { Peers }
+import ./main { Example, expect_example }
+import ./service { Service }
+
+with Peers = Service {}
+
 fn only_mark(title: Str) -> Frozen<Mark> { parse("mark,owner\n{title},Someone\n")[0] }
 
 fn refusal(text: Str) -> Text {
@@ -35,4 +41,51 @@ test "a list that can't be used is refused, with the reason" {
   expect refusal("mark,owner\nAcme,A\n---,B\n") == "mark: needs a letter or a digit, on line 3"
   expect refusal("mark,owner\nAcme, \n") == "owner: can't be blank, on line 2"
   expect refusal("mark\nAcme\n") == "owner: there's no column with this name, on line 1"
+}
+
+test "a mark with no letters ends the run, which names its line" with scenarios {
+  expect_example(Example {
+    marks: ["Acme,Acme Corp", "---,Nobody"],
+    feed: ["acme.com"],
+    stdout: "",
+    stderr: "lookalike: can't use the list of marks: mark: needs a letter or a digit, on line 3\n",
+    exit_code: 2,
+  })
+}
+
+test "the columns may be in any order, and each of a name's marks has its own owners"
+    with scenarios {
+  expect_example(Example {
+    columns: "owner,class,mark",
+    marks: ["Finch Ltd,30,Blue Finch", "Acme Corp,7,Acme", " quickflip llc ,9,blue-finch®"],
+    feed: [
+      "bluefinch-acme.com", "acme-bluefinch.net", "blue-finch.com", "bluefinch.net",
+      "bluefinch.org",
+    ],
+    stdout: """
+      Case 3: Blue Finch, holder not disclosed (2 names, 2 known to be in use)
+        blue-finch.com: has the whole mark, in use
+          at 5, remove the separator "-"
+          at 11, remove the ending ".com"
+        bluefinch.net: has the whole mark, in use
+          at 10, remove the ending ".net"
+
+      Case 1: Acme, held by finch ltd (1 name, 1 known to be in use)
+        bluefinch-acme.com: has the whole mark, in use
+          at 1, remove the added "bluefinch-"
+          at 15, remove the ending ".com"
+
+      Case 2: Acme, held by Quickflip LLC (1 name, 1 known to be in use)
+        acme-bluefinch.net: has the whole mark, in use
+          at 5, remove the added "-bluefinch"
+          at 15, remove the ending ".net"
+
+      Case 4: Blue Finch, held by Parkside Domains (1 name, 0 known to be in use)
+        bluefinch.org: has the whole mark, not in use
+          at 10, remove the ending ".org"
+
+      5 screened, 5 close: 5 in cases, 0 held by the mark's owner, 0 dropped
+
+      """,
+  })
 }

@@ -172,3 +172,31 @@ test "a Thai mark's edits end at the spelling that's registered" with scenarios 
       """,
   })
 }
+
+test "one letter for two, or two for one, is a single edit" with scenarios {
+  expect_example(Example {
+    marks: ["Straße,Strasse AG", "Acme,Acme Corp", "և,Yev LLC"],
+    feed: ["strasse.de", "acrne.com", "myևup.am"],
+    stdout: """
+      Case 2: Acme, holder not disclosed (1 name, 1 known to be in use)
+        acrne.com: scores 93, in use
+          at 3, replace the lookalike "rn" with "m"
+          at 6, remove the ending ".com"
+
+      Case 1: Straße, held by J. Mallory (1 name, 0 known to be in use)
+        strasse.de: scores 95, not in use
+          at 5, replace the lookalike "ss" with "ß" (U+00DF)
+          at 8, remove the ending ".de"
+
+      Case 3: և, held by J. Mallory (1 name, 0 known to be in use)
+        myևup.am: scores 50, not in use
+          at 1, remove the added "my"
+          at 3, replace the lookalike "և" (U+0587) with "\u{565}\u{582}"
+          at 4, remove the added "up"
+          at 6, remove the ending ".am"
+
+      3 screened, 3 close: 3 in cases, 0 held by the mark's owner, 0 dropped
+
+      """,
+  })
+}
