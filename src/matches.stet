@@ -6,8 +6,11 @@ import ./domains { Domain }
 import ./edits { Edit, are_true_edits, edited, is_typo, of_steps }
 import ./marks { Mark }
 import ./readings { Reading, Stem, is_set_off }
-import ./shapes { is_double_letter, is_same_letter, split }
-import ./spelling { has_no_separator, is_separator }
+import ./shapes { is_double_letter, split }
+import ./spelling {
+  has_no_separator, has_run, has_same_letters, is_separator, letters_in, occurs_in, part_occurs,
+  separates, spells, without_separators,
+}
 import ./vocabulary { Vocabulary }
 
 const weakest_score = 50
@@ -79,27 +82,12 @@ spec fn runs_into_ending(domain: Domain, end: Int, letters: [Char]) -> Bool {
   name = domain.chars
   domain.ending_at < end <= name.size
     and (end == name.size or name[end] == '.')
-    and counts(name[end - 1])
+    and not separates(name[end - 1])
     and any start in 0..domain.ending_at {
-      (start == 0 or not counts(name[start - 1]))
-        and counts(name[start])
+      (start == 0 or separates(name[start - 1]))
+        and not separates(name[start])
         and spells(letters_in(name[start..end]), letters)
     }
-}
-
-pub spec fn letters_in(name: [Char]) -> [Char] { name.filter(counts) }
-
-pub spec fn counts(c: Char) -> Bool {
-  if Int(c) < 128 { c != '-' and c != '_' and c != '.' } else { not is_separator(c) }
-}
-
-spec fn occurs_in(part: [Char], whole: [Char]) -> Bool {
-  any at in 0..whole.size - part.size + 1 { spells(whole[at..at + part.size], part) }
-}
-
-pub spec fn spells(run: [Char], word: [Char]) -> Bool {
-  run.size == word.size
-    and every i, c in run { c == word[i] or (c is 'σ' | 'ς' and word[i] is 'σ' | 'ς') }
 }
 
 spec fn typos_allowed(letter_count: Int) -> Int {
@@ -224,37 +212,10 @@ fn ends_label_with(domain: Domain, end: Int, letters: [Char]) -> Bool {
   false
 }
 
-fn without_separators(name: [Char]) -> List<Char> {
-  claim result == letters_in(name)
-
-  name.filter(c => not is_separator(c))
-}
-
 fn spelled_out(letters: [Char]) -> List<Char> {
   letters.flat_map(c => {
     if is_double_letter(c) and split(c) is some((first, second)) { [first, second] } else { [c] }
   })
-}
-
-fn has_run(letters: [Char], run: [Char]) -> Bool {
-  claim result == occurs_in(run, letters)
-
-  for at in 0..letters.size - run.size + 1 {
-    if has_same_letters(letters[at..at + run.size], run) { return true }
-  }
-
-  false
-}
-
-fn has_same_letters(a: [Char], b: [Char]) -> Bool {
-  require a.size == b.size
-  claim result == spells(a, b)
-
-  for i, c in a {
-    if not is_same_letter(c, b[i]) { return false }
-  }
-
-  true
 }
 
 // Scores letters that lack the whole mark, and that align with it at this cost.

@@ -3,9 +3,8 @@
 part proofs/readings
 
 import ./domains { text_of }
-import ./matches { counts, letters_in, spells }
 import ./shapes { is_same_letter }
-import ./spelling { is_separator }
+import ./spelling { is_separator, letters_in, separates, spells }
 import ./vocabulary { Vocabulary }
 
 // A name's parts as they're shown, such as "page" and "24".
@@ -25,21 +24,21 @@ pub type Stem {
 
 // There's something from `start` to `end`, and none of it is a separator.
 spec fn is_unbroken(chars: [Char], start: Int, end: Int) -> Bool {
-  0 <= start < end <= chars.size and every at in start..end { counts(chars[at]) }
+  0 <= start < end <= chars.size and every at in start..end { not separates(chars[at]) }
 }
 
 // The mark's first letter is at `start`, and its last is just before `end`.
 spec fn is_mark_at(chars: [Char], start: Int, end: Int, mark: [Char]) -> Bool {
   0 <= start < end <= chars.size
-    and counts(chars[start])
-    and counts(chars[end - 1])
+    and not separates(chars[start])
+    and not separates(chars[end - 1])
     and spells(letters_in(chars[start..end]), mark)
 }
 
 spec fn is_set_off_at(chars: [Char], start: Int, end: Int, mark: [Char]) -> Bool {
   is_mark_at(chars, start, end, mark)
-    and (start == 0 or not counts(chars[start - 1]))
-    and (end == chars.size or not counts(chars[end]))
+    and (start == 0 or separates(chars[start - 1]))
+    and (end == chars.size or separates(chars[end]))
 }
 
 // Somewhere the mark has a separator, or nothing, on each side, as in ge-page.
@@ -134,7 +133,7 @@ fn end_of_mark(stem: [Char], start: Size, mark: [Char]) -> Int? {
     invariant every end in 0..at + 1 { not is_mark_at(stem, start, end, mark) }
 
     prove every end in at + 1..stem.size + 1 {
-      if counts(stem[at]) and is_mark_at(stem, start, end, mark) {
+      if not separates(stem[at]) and is_mark_at(stem, start, end, mark) {
         spells([stem[at]], [mark[spelled]]) and (end == at + 1) == (spelled + 1 == mark.size)
       }
     } by {

@@ -1,8 +1,8 @@
-// Which characters spell a mark. Marks and names have to agree on that, or a name could be written
-// just like a mark and still not contain it.
+// Which characters spell a mark, and whether a name has those in a row. Marks and names have to
+// agree on the characters, or a name could be written just like a mark and still not contain it.
 import unicode
 import ./domains { is_ascii }
-import ./shapes { undecorated }
+import ./shapes { is_same_letter, undecorated }
 
 // Returns the letters and digits in lower case.
 pub fn letters_of(title: Str) -> List<Char> {
@@ -42,4 +42,54 @@ fn is_spelled(c: Char) -> Bool {
   is_combining = unicode.category(c) is :nonspacing_mark | :spacing_mark
   (unicode.is_letter(c) or unicode.is_digit(c) or is_combining)
     and not unicode.is_default_ignorable(c)
+}
+
+// What the claims take for a separator. For ASCII, they don't take `is_separator`'s word for it.
+pub spec fn separates(c: Char) -> Bool {
+  if Int(c) < 128 { c == '-' or c == '_' or c == '.' } else { is_separator(c) }
+}
+
+pub spec fn letters_in(name: [Char]) -> [Char] { name.filter(c => not separates(c)) }
+
+pub spec fn spells(run: [Char], word: [Char]) -> Bool {
+  run.size == word.size
+    and every i, c in run { c == word[i] or (c is 'σ' | 'ς' and word[i] is 'σ' | 'ς') }
+}
+
+pub spec fn occurs_in(part: [Char], whole: [Char]) -> Bool {
+  any at in 0..whole.size - part.size + 1 { spells(whole[at..at + part.size], part) }
+}
+
+pub fn without_separators(name: [Char]) -> List<Char> {
+  claim result == letters_in(name)
+
+  name.filter(c => not is_separator(c))
+}
+
+pub fn has_run(letters: [Char], run: [Char]) -> Bool {
+  claim result == occurs_in(run, letters)
+
+  for at in 0..letters.size - run.size + 1 {
+    if has_same_letters(letters[at..at + run.size], run) { return true }
+  }
+
+  false
+}
+
+pub fn has_same_letters(a: [Char], b: [Char]) -> Bool {
+  require a.size == b.size
+  claim result == spells(a, b)
+
+  for i, c in a {
+    if not is_same_letter(c, b[i]) { return false }
+  }
+
+  true
+}
+
+pub proof fn part_occurs(name: [Char], start: Int, end: Int, mark: [Char]) {
+  require 0 <= start <= end <= name.size and spells(letters_in(name[start..end]), mark)
+  claim occurs_in(mark, letters_in(name))
+
+  prove name == name[..start] + name[start..end] + name[end..]
 }

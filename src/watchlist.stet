@@ -5,9 +5,9 @@ part proofs/watchlist
 import ./alignment
 import ./domains { Domain }
 import ./marks { Mark, MarkId }
-import ./matches { Match, compare, contains_whole, judged, letters_in, max_cost, spells }
+import ./matches { Match, compare, contains_whole, judged, max_cost }
 import ./shapes { shape }
-import ./spelling { is_separator }
+import ./spelling { is_separator, letters_in, spells }
 import ./trie { Trie }
 import ./vocabulary { Vocabulary }
 

@@ -64,8 +64,8 @@ proof fn written_mark_occurs(name: [Char], mark: [Char]) {
     if spells(written[at..at + mark.size], mark) { occurs_in(mark, letters_in(written)) }
   } by {
     run = written[at..at + mark.size]
-    prove every c in run { counts(c) }
-    filter_all(run, counts)
+    prove every c in run { not separates(c) }
+    filter_all(run, c => not separates(c))
     part_occurs(written, at, at + mark.size, mark)
   }
 }
@@ -74,11 +74,4 @@ proof fn punctuation_has_no_letters(name: [Char]) {
   claim letters_in(without_punctuation(name)) == letters_in(name)
 
   if name.size > 0 { punctuation_has_no_letters(name[..name.size - 1]) }
-}
-
-proof fn part_occurs(name: [Char], start: Int, end: Int, mark: [Char]) {
-  require 0 <= start <= end <= name.size and spells(letters_in(name[start..end]), mark)
-  claim occurs_in(mark, letters_in(name))
-
-  prove name == name[..start] + name[start..end] + name[end..]
 }

@@ -6,7 +6,7 @@ part of readings
 // starts with an unbroken part, and is shorter than any that starts with the mark.
 spec fn follows(chars: [Char], mark: [Char], rests: [Rest], at: Int, rest: Rest) -> Bool {
   if at < 0 or at >= chars.size or rests.size != chars.size + 1 { return false }
-  if not counts(chars[at]) {
+  if separates(chars[at]) {
     return rest.parts == rests[at + 1].parts and rest.has_mark == rests[at + 1].has_mark
   }
 
@@ -32,12 +32,14 @@ proof fn set_off_mark_is_read(
   claim rests[at].has_mark or (at > start and rests[at].parts > rests[end].parts)
   decreases end - at
 
-  next = if counts(chars[at]) { rests[at].end } else { at + 1 }
+  next = if not separates(chars[at]) { rests[at].end } else { at + 1 }
   if at < next < end { set_off_mark_is_read(chars, mark, rests, start, end, next) }
 }
 
 proof fn next_letter(chars: [Char], start: Int, at: Int, end: Int) {
-  require 0 <= start <= at < end <= chars.size and counts(chars[at]) and counts(chars[end - 1])
+  require 0 <= start <= at < end <= chars.size
+    and not separates(chars[at])
+    and not separates(chars[end - 1])
 
   spec before = letters_in(chars[start..at]).size
   spec letters = letters_in(chars[start..end])
