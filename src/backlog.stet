@@ -1,8 +1,8 @@
 // The names that are waiting for a lookup, apart from those that the desk has set aside.
 import sorted { SortedMap, SortedSet }
 import ./marks { MarkId }
-import ./matches { contains_whole }
 import ./suspects { Suspect }
+import ./whole_marks { contains_whole }
 
 // The negated score and the order of arrival, so the strongest is first, and then the oldest.
 type Rank = (Int, Int)

@@ -4,9 +4,10 @@ import tasks
 import ./backlog { Backlog }
 import ./cases { Case, Casebook, Exhibit }
 import ./findings { Finding, is_owners }
-import ./matches { Match, contains_whole }
+import ./matches { Match }
 import ./proxies { Proxies }
 import ./suspects { Suspect }
+import ./whole_marks { contains_whole }
 
 // What became of one match. Its finding never gives a stand-in as the holder.
 pub type Outcome = filed(Exhibit) | owned(Match, Finding) | dropped(Match)

@@ -4,9 +4,9 @@ import io
 import tasks
 import ./desk { Screened }
 import ./domains { Problem }
-import ./matches { contains_whole }
 import ./suspects { Suspect }
 import ./watchlist { Watchlist }
+import ./whole_marks { contains_whole }
 
 // Handing a job to a core has a cost, so each has several lines.
 const lines_per_job = 64

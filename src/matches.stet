@@ -4,14 +4,13 @@ part proofs/matches
 import ./alignment { max_words_cost, reaches }
 import ./domains { Domain }
 import ./edits { Edit, are_true_edits, edited, is_typo, of_steps }
+import ./endings { end_in_ending, runs_into_ending }
 import ./marks { Mark }
 import ./readings { Reading, Stem, is_set_off }
 import ./shapes { is_double_letter, split }
-import ./spelling {
-  has_no_separator, has_run, has_same_letters, is_separator, letters_in, occurs_in, part_occurs,
-  separates, spells, without_separators,
-}
+import ./spelling { has_run, is_separator, letters_in, occurs_in, spells, without_separators }
 import ./vocabulary { Vocabulary }
+import ./whole_marks { contains_whole, searched_size }
 
 const weakest_score = 50
 pub const whole_score = 100
@@ -53,42 +52,6 @@ pub type Match {
   }
 
 pub fn Match.is_coincidence(self) -> Bool { @reads_as is not none }
-
-// The mark's letters are all there in a row, perhaps with separators between them. The name's
-// ending is only searched if the mark has one too, or a mark such as Shop would be in every .shop
-// name.
-pub spec fn contains_whole(domain: Domain, mark: Mark) -> Bool {
-  claim if is_written_in(domain, mark) { result } by {
-    written_mark_occurs(domain.chars[..domain.ending_at], mark.letters)
-  }
-
-  searched = if mark.has_ending { domain.chars[..] } else { domain.chars[..domain.ending_at] }
-  occurs_in(mark.letters, letters_in(searched))
-    or any end in domain.ending_at + 1..domain.chars.size + 1 {
-      runs_into_ending(domain, end, mark.letters)
-    }
-}
-
-// The mark's letters are in a row before the ending, with at most hyphens, underscores and dots
-// between them. This is whole in any script, whatever else the program takes for a separator.
-spec fn is_written_in(domain: Domain, mark: Mark) -> Bool {
-  occurs_in(mark.letters, without_punctuation(domain.chars[..domain.ending_at]))
-}
-
-spec fn without_punctuation(name: [Char]) -> [Char] { name.filter(c => c is not '-' | '_' | '.') }
-
-// The letters begin a word before the ending, and stop at `end` with a label, as in instagr.am.
-spec fn runs_into_ending(domain: Domain, end: Int, letters: [Char]) -> Bool {
-  name = domain.chars
-  domain.ending_at < end <= name.size
-    and (end == name.size or name[end] == '.')
-    and not separates(name[end - 1])
-    and any start in 0..domain.ending_at {
-      (start == 0 or separates(name[start - 1]))
-        and not separates(name[start])
-        and spells(letters_in(name[start..end]), letters)
-    }
-}
 
 spec fn typos_allowed(letter_count: Int) -> Int {
   if letter_count <= 3 { 0 } else if letter_count <= 10 { 1 } else { 2 }
@@ -160,56 +123,6 @@ fn has_imitation(stem: [Char], mark: [Char]) -> Bool {
       and inexact_score(piece, mark, alignment.align(piece, piece.size, piece.size, mark).cost)
         is not none
   })
-}
-
-// Returns how much of the name to look for the mark in. A mark without an ending is only followed
-// into the name's if that's the one place where it's whole.
-fn searched_size(domain: Domain, mark: Mark) -> Size {
-  claim result <= domain.chars.size
-  claim contains_whole(domain, mark) == occurs_in(mark.letters, letters_in(domain.chars[..result]))
-
-  prove if contains_whole(domain, mark) { occurs_in(mark.letters, letters_in(domain.chars)) } by {
-    whole_mark_occurs(domain, mark)
-  }
-
-  if mark.has_ending { return domain.chars.size }
-  end = end_in_ending(domain, mark.letters) else return domain.ending_at
-  is_whole_before = has_run(without_separators(domain.chars[..domain.ending_at]), mark.letters)
-  proof run_into_ending_occurs(domain, end, mark.letters, end)
-  if is_whole_before { domain.ending_at } else { end }
-}
-
-// Returns where the letters stop, if they run into the name's ending.
-fn end_in_ending(domain: Domain, letters: [Char]) -> Size? {
-  claim if result is some(end) {
-    runs_into_ending(domain, end, letters)
-  } else {
-    every end in domain.ending_at + 1..domain.chars.size + 1 {
-      not runs_into_ending(domain, end, letters)
-    }
-  }
-
-  for end in domain.ending_at + 1..domain.chars.size + 1 {
-    if ends_label_with(domain, end, letters) { return end }
-  }
-
-  none
-}
-
-fn ends_label_with(domain: Domain, end: Int, letters: [Char]) -> Bool {
-  require domain.ending_at < end <= domain.chars.size
-  claim result == runs_into_ending(domain, end, letters)
-
-  name = domain.chars
-  if (end < name.size and name[end] != '.') or is_separator(name[end - 1]) { return false }
-  for start in reverse 0..domain.ending_at {
-    if is_separator(name[start]) or (start > 0 and not is_separator(name[start - 1])) { continue }
-    word = without_separators(name[start..end])
-    if word.size > letters.size { return false }
-    if word.size == letters.size and has_same_letters(word, letters) { return true }
-  }
-
-  false
 }
 
 fn spelled_out(letters: [Char]) -> List<Char> {

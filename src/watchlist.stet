@@ -5,11 +5,12 @@ part proofs/watchlist
 import ./alignment
 import ./domains { Domain }
 import ./marks { Mark, MarkId }
-import ./matches { Match, compare, contains_whole, judged, max_cost }
+import ./matches { Match, compare, judged, max_cost }
 import ./shapes { shape }
 import ./spelling { is_separator, letters_in, spells }
 import ./trie { Trie }
 import ./vocabulary { Vocabulary }
+import ./whole_marks { contains_whole }
 
 pub type Watchlist {
   pub readonly marks: List<Frozen<Mark>>,

@@ -26,7 +26,7 @@ proof fn whole_mark_is_found(watchlist: Watchlist, domain: Domain, id: MarkId, f
 
   claim found.has(id)
 
-  matches.whole_mark_occurs(domain, watchlist.marks[id].value)
+  whole_marks.whole_mark_occurs(domain, watchlist.marks[id].value)
   mark = watchlist.marks[id].letters
   letters = letters_in(domain.chars)
   prove every at in 0..letters.size - mark.size + 1 {
