@@ -1,11 +1,9 @@
 import server/scenarios { Peers, run_command }
 import ./main { Example, expect_example, with_tool }
-import ./matches { compare, judged }
+import ./matches { compare }
 import ./plain
-import ./readings { Stem }
 import ./samples { Slips, Word }
 import ./service { Service }
-import ./vocabulary
 import ./watchlist { Watchlist }
 
 with Peers = Service {}

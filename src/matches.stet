@@ -1,15 +1,14 @@
-// Decides whether a name is close to a mark, how close, and whether that's a coincidence.
+// Decides whether a name is close to a mark, and how close.
 part proofs/matches
 
 import ./alignment { max_words_cost, reaches }
 import ./domains { Domain }
 import ./edits { Edit, are_true_edits, edited, is_typo, of_steps }
-import ./endings { end_in_ending, runs_into_ending }
+import ./endings { runs_into_ending }
 import ./marks { Mark }
-import ./readings { Reading, Stem, is_set_off }
+import ./readings { Reading, is_set_off }
 import ./shapes { is_double_letter, split }
 import ./spelling { has_run, is_separator, letters_in, occurs_in, spells, without_separators }
-import ./vocabulary { Vocabulary }
 import ./whole_marks { contains_whole, searched_size }
 
 const weakest_score = 50
@@ -37,19 +36,24 @@ pub type Match {
   // The top score goes to every name that contains the whole mark, and to no other.
   claim (@score == whole_score) == contains_whole(@domain.value, @mark.value)
 
-  // Only a whole mark that has nothing to do with an ending can be a coincidence.
-  claim if @reads_as is not none {
-    @score == whole_score
-      and not @mark.has_ending
-      and every end in @domain.ending_at + 1..@domain.chars.size + 1 {
-        not runs_into_ending(@domain.value, end, @mark.letters)
-      }
-  }
+  // Whatever the list of words holds, only some matches can be coincidences.
+  claim if @reads_as is not none { can_be_coincidence(@domain.value, @mark.value, @score) }
 
-  // A mark that separators set off is never one, whatever the list of words holds.
-  claim if @reads_as is not none {
-    not is_set_off(@domain.chars[..@domain.ending_at], @mark.letters)
-  }
+// The mark is whole, has nothing to do with an ending, and isn't set off by separators.
+spec fn can_be_coincidence(domain: Domain, mark: Mark, score: Score) -> Bool {
+  score == whole_score
+    and not mark.has_ending
+    and not is_set_off(domain.chars[..domain.ending_at], mark.letters)
+    and every end in domain.ending_at + 1..domain.chars.size + 1 {
+      not runs_into_ending(domain, end, mark.letters)
+    }
+}
+
+pub fn Match.set_reading(edit self, take reading: Reading) {
+  proved require can_be_coincidence(@domain.value, @mark.value, @score)
+
+  @reads_as = reading
+}
 
 pub fn Match.is_coincidence(self) -> Bool { @reads_as is not none }
 
@@ -86,43 +90,11 @@ pub fn compare(domain: Frozen<Domain>, mark: Frozen<Mark>) -> Match? {
   Match { domain, mark, score, edits: of_steps(domain.chars, mark.letters, best.steps) }
 }
 
-// Gives a reading to each of a name's matches that's a coincidence.
-pub fn judged(domain: Domain, take matches: List<Match>, vocabulary: Vocabulary) -> List<Match> {
-  proved require every found in matches { found.domain.value == domain }
-  claim result.size == (old matches).size
-  claim every at, found in result { found.is_like((old matches)[at]) }
-
-  if vocabulary.is_empty() or not matches.any(may_be_coincidence) { return matches }
-  stem = Stem(domain.chars[..domain.ending_at], vocabulary)
-  for edit found in matches {
-    if may_be_coincidence(found) and not has_imitation(stem.chars, found.mark.letters) {
-      found = Match { ..found, reads_as: stem.reading_without(found.mark.letters) }
-    }
-  }
-
-  matches
-}
-
 pub spec fn Match.is_like(self, other: Match) -> Bool {
   @domain == other.domain
     and @mark == other.mark
     and @score == other.score
     and @edits == other.edits
-}
-
-fn may_be_coincidence(found: Match) -> Bool {
-  found.score == whole_score
-    and not found.mark.has_ending
-    and end_in_ending(found.domain.value, found.mark.letters) is none
-}
-
-// One of the pieces between the separators would be an inexact match, as a name by itself.
-fn has_imitation(stem: [Char], mark: [Char]) -> Bool {
-  stem.split_where(is_separator).any(piece => {
-    not has_run(piece, mark)
-      and inexact_score(piece, mark, alignment.align(piece, piece.size, piece.size, mark).cost)
-        is not none
-  })
 }
 
 fn spelled_out(letters: [Char]) -> List<Char> {
@@ -132,7 +104,7 @@ fn spelled_out(letters: [Char]) -> List<Char> {
 }
 
 // Scores letters that lack the whole mark, and that align with it at this cost.
-fn inexact_score(letters: [Char], mark: [Char], cost: Size) -> Score? {
+pub fn inexact_score(letters: [Char], mark: [Char], cost: Size) -> Score? {
   claim result != whole_score
 
   limit = max_cost(mark.size)

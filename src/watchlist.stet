@@ -3,9 +3,10 @@
 part proofs/watchlist
 
 import ./alignment
+import ./coincidences { judged }
 import ./domains { Domain }
 import ./marks { Mark, MarkId }
-import ./matches { Match, compare, judged, max_cost }
+import ./matches { Match, compare, max_cost }
 import ./shapes { shape }
 import ./spelling { is_separator, letters_in, spells }
 import ./trie { Trie }
