@@ -1,9 +1,9 @@
 // Decides which whole matches are only coincidences, as GE is in pagecount.com.
-import ./alignment
 import ./domains { Domain }
 import ./endings { end_in_ending }
-import ./matches { Match, inexact_score, whole_score }
+import ./matches { Match }
 import ./readings { Stem }
+import ./scores { is_close_alone, whole_score }
 import ./spelling { has_run, is_separator }
 import ./vocabulary { Vocabulary }
 
@@ -11,7 +11,7 @@ import ./vocabulary { Vocabulary }
 pub fn judged(domain: Domain, take matches: List<Match>, vocabulary: Vocabulary) -> List<Match> {
   proved require every found in matches { found.domain.value == domain }
   claim result.size == (old matches).size
-  claim every at, found in result { found.is_like((old matches)[at]) }
+  claim every at, found in result { is_same_match(found, (old matches)[at]) }
 
   if vocabulary.is_empty() or not matches.any(may_be_coincidence) { return matches }
   stem = Stem(domain.chars[..domain.ending_at], vocabulary)
@@ -23,6 +23,11 @@ pub fn judged(domain: Domain, take matches: List<Match>, vocabulary: Vocabulary)
   matches
 }
 
+// The two differ at most in how they read.
+spec fn is_same_match(a: Match, b: Match) -> Bool {
+  a.domain == b.domain and a.mark == b.mark and a.score == b.score and a.edits == b.edits
+}
+
 fn may_be_coincidence(found: Match) -> Bool {
   found.score == whole_score
     and not found.mark.has_ending
@@ -31,9 +36,6 @@ fn may_be_coincidence(found: Match) -> Bool {
 
 // One of the pieces between the separators would be an inexact match, as a name by itself.
 fn has_imitation(stem: [Char], mark: [Char]) -> Bool {
-  stem.split_where(is_separator).any(piece => {
-    not has_run(piece, mark)
-      and inexact_score(piece, mark, alignment.align(piece, piece.size, piece.size, mark).cost)
-        is not none
-  })
+  stem.split_where(is_separator)
+    .any(piece => { not has_run(piece, mark) and is_close_alone(piece, mark) })
 }

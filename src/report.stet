@@ -5,7 +5,7 @@ import ./desk { Tally }
 import ./domains { is_ascii, text_of }
 import ./edits { Edit }
 import ./findings { Finding }
-import ./matches { whole_score }
+import ./scores { whole_score }
 
 pub fn describe_case(case: Case) -> Text {
   first = case[0]

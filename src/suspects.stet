@@ -1,7 +1,8 @@
 // A name that's close to at least one mark, and so is worth a lookup.
 import ./domains { Domain }
 import ./marks { MarkId }
-import ./matches { Match, Score, whole_score }
+import ./matches { Match }
+import ./scores { Score, whole_score }
 import ./whole_marks { contains_whole }
 
 pub type Suspect {

@@ -6,7 +6,8 @@ import ./alignment
 import ./coincidences { judged }
 import ./domains { Domain }
 import ./marks { Mark, MarkId }
-import ./matches { Match, compare, max_cost }
+import ./matches { Match, compare }
+import ./scores { max_cost }
 import ./shapes { shape }
 import ./spelling { is_separator, letters_in, spells }
 import ./trie { Trie }

@@ -1,5 +1,5 @@
 // Why the alignment sees every whole mark, so that it's explained with no typo.
-part of matches
+part of scores
 
 proof fn whole_mark_is_reached(name: [Char], searched: Int, mark: [Char]) {
   require 0 <= searched <= name.size
