@@ -4,14 +4,13 @@ import io
 import tasks
 import ./desk { Screened }
 import ./domains { Problem }
+import ./list_lines { name_in }
 import ./suspects { Suspect }
 import ./watchlist { Watchlist }
 import ./whole_marks { contains_whole }
 
 // Handing a job to a core has a cost, so each has several lines.
 const lines_per_job = 64
-
-const byte_order_mark = "\u{feff}"
 
 pub type Intake { feed: io.Reader, line_number: Int = 0 }
 
@@ -59,8 +58,8 @@ fn screen_lines(lines: [List<u8>], watchlist: Watchlist) -> List<Verdict> {
 
 fn screen_line(line: [u8], watchlist: Watchlist) -> Verdict {
   // A name is passed on with a match for every mark that it contains.
-  claim if not content(line).is_empty() and content(line)[0] != '#' {
-    if domains.parse(content(line)) returns domain {
+  claim if name_in(line) is some(name) {
+    if domains.parse(name) returns domain {
       every mark in watchlist.marks {
         if contains_whole(domain, mark.value) {
           result is :close(suspect)
@@ -71,17 +70,7 @@ fn screen_line(line: [u8], watchlist: Watchlist) -> Verdict {
     }
   }
 
-  name = content(line)
-  if name is [] | ['#', ..] { return :no_name }
+  name = name_in(line) else return :no_name
   domain = Frozen.of(domains.parse(name) catch problem { return :malformed(problem) })
   :close(Suspect.of(domain, watchlist.screen(domain)) else return :unrelated)
-}
-
-// Where feeds were joined, a line starts with the byte-order mark of each file that began there.
-fn content(line: [u8]) -> [u8] {
-  claim if not line.starts_with(byte_order_mark) { result == line.trim() }
-
-  var rest = line
-  while rest.strip_prefix(byte_order_mark) is some(after) { rest = after }
-  rest.trim()
 }

@@ -1,9 +1,7 @@
 // The list of phrases that tell a stand-in, such as a privacy service, from a real holder.
-import unicode
 import ./findings { Finding, Registration }
+import ./list_lines { phrase_in }
 import ./marks { holder_key }
-
-const byte_order_mark = "\u{feff}"
 
 // Each phrase is kept as its `holder_key`, so all spellings of one holder are judged alike.
 pub type Proxies { phrases: List<Text> }
@@ -11,12 +9,8 @@ pub type Proxies { phrases: List<Text> }
 pub fn Proxies.empty() -> Proxies { Proxies { phrases: [] } }
 
 // Reads a list that has a phrase on each line.
-pub fn parse(text: Str) -> Proxies { Proxies { phrases: text.lines().filter_map(phrase_in) } }
-
-fn phrase_in(line: Str) -> Text? {
-  content = line.replace(byte_order_mark, "")
-  phrase = unicode.trim(content)
-  if phrase.is_empty() or phrase.starts_with("#") { none } else { holder_key(phrase) }
+pub fn parse(text: Str) -> Proxies {
+  Proxies { phrases: text.lines().filter_map(line => holder_key(try phrase_in(line))) }
 }
 
 fn Proxies.is_stand_in(self, holder: Str) -> Bool {

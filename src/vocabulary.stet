@@ -1,7 +1,6 @@
 // The list of ordinary words, which tells a mark from letters that only happen to spell it.
+import ./list_lines { word_in }
 import ./spelling { letters_of }
-
-const byte_order_mark = "\u{feff}"
 
 pub type Vocabulary { words: Set<List<Char>>, pub readonly longest: Size }
 
@@ -11,19 +10,13 @@ pub fn Vocabulary.empty() -> Vocabulary { Vocabulary { words: Set(), longest: 0 
 pub fn parse(text: Str) -> Vocabulary {
   var vocabulary = Vocabulary.empty()
   for line in text.lines() {
-    word = word_in(line) else continue
+    word = with_one_sigma(letters_of(word_in(line) else continue))
+    if word.is_empty() { continue }
     vocabulary.longest = max(vocabulary.longest, word.size)
     vocabulary.words.put(word)
   }
 
   vocabulary
-}
-
-fn word_in(line: Str) -> List<Char>? {
-  content = line.replace(byte_order_mark, "")
-  if content.trim().starts_with("#") { return none }
-  letters = letters_of(content)
-  if letters.is_empty() { none } else { with_one_sigma(letters) }
 }
 
 pub fn Vocabulary.is_empty(self) -> Bool { @words.is_empty() }
