@@ -12,11 +12,11 @@ import ./lookups { Pace, PerMinute }
 import ./made_up { MadeUpRegistry }
 import ./marks { Mark }
 import ./pipeline { BatchSize, Workers }
-import ./proxies { Proxies }
+import ./proxies
 import ./registry { Registry, RemoteRegistry }
 import ./report
 import ./stopping
-import ./vocabulary { Vocabulary }
+import ./vocabulary
 import ./watchlist { Watchlist }
 
 // Only the workers ask the service, and they wait for their turns.
@@ -68,19 +68,16 @@ data Failure { exit: Exit, message: Text }
 
 fn bad_input(take message: Text) -> Failure { Failure { exit: :bad_input, message } }
 
+fn read_input(path: Path) -> Text {
+  io.read_text(path) catch e { fail bad_input("{e}") }
+}
+
+// A list that isn't given is an empty one.
+fn read_list(file: cli.File?) -> Text { read_input(file?.path() else return "") }
+
 fn read_marks(path: Path) -> List<Frozen<Mark>> {
-  text = io.read_text(path) catch e { fail bad_input("{e}") }
+  text = read_input(path)
   marks.parse(text) catch e { fail bad_input("can't use the list of marks: {e.reason}") }
-}
-
-fn read_words(file: cli.File?) -> Vocabulary {
-  path = file?.path() else return Vocabulary.empty()
-  vocabulary.parse(io.read_text(path) catch e { fail bad_input("{e}") })
-}
-
-fn read_proxies(file: cli.File?) -> Proxies {
-  path = file?.path() else return Proxies.empty()
-  proxies.parse(io.read_text(path) catch e { fail bad_input("{e}") })
 }
 
 fn configured_registry() -> RemoteRegistry {
@@ -105,8 +102,13 @@ fn write_report(has_words: Bool) {
   write("{report.summary(Desk.tally(), has_words)}\n")
 }
 
+// Each input is read where it's first needed, and a run names the first that it can't use. The
+// marks and the words come before the service, since the made-up one answers from the watchlist.
+// Only the desk needs the proxies, so they come after it, with the feed.
 fn screen(options: Screen) -> Exit {
-  watchlist = Frozen.of(Watchlist(read_marks(options.marks.path()), read_words(options.words)))
+  listed_marks = read_marks(options.marks.path())
+  listed_words = vocabulary.parse(read_list(options.words))
+  watchlist = Frozen.of(Watchlist(listed_marks, listed_words))
   if options.made_up {
     with Registry = MadeUpRegistry(watchlist) { screen_feed(options, watchlist.value) }
   } else {
@@ -115,7 +117,7 @@ fn screen(options: Screen) -> Exit {
 }
 
 fn screen_feed(options: Screen, watchlist: Watchlist) -> Exit {
-  listed_proxies = read_proxies(options.proxies)
+  listed_proxies = proxies.parse(read_list(options.proxies))
   feed = io.reader_or_stdin(options.feed?.path()) catch e { fail bad_input("{e}") }
   with Pace = lookups.limiter(options.rate), Desk = DeskState(options.backlog, listed_proxies) {
     feed_error = pipeline.run(feed, watchlist, options.workers, options.batch, outcomes => {

@@ -137,6 +137,20 @@ test "a list of words or proxies that can't be used exits with 2, before any loo
   })
 }
 
+test "a run names only the first input that it can't use" with scenarios {
+  run_as_written()
+  with_tool(() => {
+    (command, named) = each(
+      ("LOOKUP_URL=nonsense screen m f --proxies p --words w", `"m"`),
+      ("LOOKUP_URL=nonsense screen marks f --proxies p --words w", `"w"`),
+      ("LOOKUP_URL=nonsense screen marks f --proxies p", "LOOKUP_URL"),
+      ("screen marks f --proxies p", `"p"`),
+    )
+
+    expect run_command(command).stderr.lines() is [message] and message.contains(named)
+  })
+}
+
 test "a batch may be of any size" with scenarios {
   run_as_written()
   with_tool(() => {
