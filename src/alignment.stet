@@ -31,7 +31,9 @@ pub spec fn reaches(name: [Char], end: Int, mark: [Char], size: Int) -> Bool {
   is_same_letter(name[end - 1], mark[size - 1]) and reaches(name, end - 1, mark, size - 1)
 }
 
-// Looks for the mark in the first `searched` characters. The steps cover all of the name.
+// Looks for the mark in the first `searched` characters. The steps cover all of the name, and
+// `ending_at` only divides those after the mark into added words and the ending. The two numbers
+// are the same unless the mark has an ending of its own, or runs into the name's.
 pub fn align(name: [Char], ending_at: Size, searched: Size, mark: [Char]) -> Alignment {
   require ending_at <= name.size and searched <= name.size and mark.size > 0
   claim are_true_steps(name, ending_at, mark, 0, 0, result.steps)
@@ -44,7 +46,7 @@ pub fn align(name: [Char], ending_at: Size, searched: Size, mark: [Char]) -> Ali
   costs = List.filled_by(searched + 1, end => grid.at(end, mark.size).cost + cost_after(name, end))
 
   cheapest = costs.find_min_by(cost => cost) else panic("a mark can end somewhere")
-  end = grid.end_of_mark(cheapest)
+  end = grid.without_trailing_separators(cheapest)
   rest_at = max(end, ending_at)
 
   steps = grid.steps_to(end, mark.size)
@@ -57,11 +59,14 @@ pub fn align(name: [Char], ending_at: Size, searched: Size, mark: [Char]) -> Ali
   Alignment { cost: costs[cheapest], steps: steps + after }
 }
 
+// Words in front of the mark cost something even if a dot sets them off, as in evil.acme.com.
 fn cost_before(name: [Char], start: Int) -> Size {
   if start == 0 { return 0 }
   if is_separator(name[start - 1]) { separate_words_cost } else { joined_words_cost }
 }
 
+// Whatever follows a dot is free, since a reader takes it for the ending, as in acme.com.evil.net.
+// It may even be one that the program doesn't know, such as .ne.jp.
 fn cost_after(name: [Char], end: Int) -> Size {
   if end == name.size or name[end] == '.' { return 0 }
   if is_separator(name[end]) { separate_words_cost } else { joined_words_cost }
@@ -145,6 +150,8 @@ fn each_last_step(
   if name.is_empty() { return }
   (i, j) = (name.size - 1, mark.size - 1)
   if name_shapes[i] == mark_shapes[j] {
+    // An unchanged letter needs no kind of its own, since `edits.of_steps` makes no edit of it. Nor
+    // is every free step unchanged: σ for ς costs nothing, but is shown as a lookalike.
     offer(Step { kind: :lookalike, taken: 1, given: 1 }, disguise_cost(name[i], mark[j]))
   } else {
     offer(Step { kind: :wrong_letter, taken: 1, given: 1 }, typo_cost)
@@ -186,9 +193,9 @@ fn Grid.extended(self, row: Int, column: Int, step: Step, cost: Size) -> Cell {
   Cell { cost: @at(row - step.taken, column - step.given).cost + cost, step }
 }
 
-// The cheapest alignment can take in separators after the mark, as in acme-.com. This leaves them
-// out of it, to be removed as added words.
-fn Grid.end_of_mark(self, last_row: Int) -> Int {
+// The cheapest alignment can take in separators after the mark, as in acme-.com. This returns the
+// row before them, so that they're removed as added words.
+fn Grid.without_trailing_separators(self, last_row: Int) -> Int {
   proved require @is_sound() and 0 <= last_row <= @name.size and @mark.size > 0
   claim 0 <= result <= last_row and @at(result, @mark.size).step.given > 0
   claim @at(result, @mark.size).cost <= @at(last_row, @mark.size).cost
