@@ -18,6 +18,9 @@ pub type Exhibit {
 
 pub type Case = List<Exhibit> where it.size > 0
 
+// What the casebook did with a match. Either way, any stand-in is gone from its finding.
+pub type Filing = filed(Exhibit) | owned(Finding)
+
 // Whom a case is against. Coincidences, and names with no known holder, are gathered by their mark
 // alone.
 type Party = holder(key: Text) | undisclosed | unconfirmed | coincidences
@@ -42,27 +45,27 @@ pub fn Casebook.new(take proxies: Proxies = Proxies.empty()) -> Casebook {
   Casebook { proxies, numbers: Map(), exhibits: [] }
 }
 
-// Puts a match in its case, which is opened if need be. Returns none if the name is the owner's.
-pub fn Casebook.file(edit self, found: Match, finding: Finding) -> Exhibit? {
-  claim (result is none) == is_owners(finding, found.mark.value)
-  claim if result is some(exhibit) {
-    exhibit.found == found
+// Puts a match in its case, which is opened if need be, unless the name is the owner's.
+pub fn Casebook.file(edit self, found: Match, finding: Finding) -> Filing {
+  claim (result is :owned(_)) == is_owners(finding, found.mark.value)
+  claim match result {
+    :filed(exhibit) => exhibit.found == found
       and exhibit.original == finding
       and exhibit.finding == @proxies.without_stand_in(finding)
       and @exhibits == old @exhibits + [exhibit]
-  } else {
-    identical(self, old self)
+    :owned(shown) => shown == @proxies.without_stand_in(finding) and identical(self, old self)
   }
 
-  // This comes first, since the owner's own name may contain a listed phrase.
-  if finding.confirms_owner_of(found.mark.value) { return none }
-
   shown = @proxies.without_stand_in(finding)
+
+  // This goes by what the lookup found, since the owner's own name may contain a listed phrase.
+  if finding.confirms_owner_of(found.mark.value) { return :owned(shown) }
+
   next_number = @numbers.size + 1
   case_number = @numbers.get_or_insert((found.mark.id, party_of(found, shown)), next_number)
   exhibit = Exhibit { case_number, found, finding: shown, original: proof_only(finding) }
   @exhibits.push(exhibit)
-  exhibit
+  :filed(exhibit)
 }
 
 fn party_of(found: Match, finding: Finding) -> Party {

@@ -7,7 +7,9 @@ with Peers = Service {}
 
 // Returns the number of each case that the name went into.
 fn Casebook.file_name(edit self, name: Str, finding: Finding) -> List<Int> {
-  samples.suspect(name).matches.filter_map(found => @file(found, finding)?.case_number)
+  samples.suspect(name).matches.filter_map(found => {
+    if @file(found, finding) is :filed(exhibit) { some(exhibit.case_number) } else { none }
+  })
 }
 
 test "the owner's names stay out, however the service capitalizes the owner" {

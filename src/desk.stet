@@ -278,8 +278,8 @@ fn file_matches(edit casebook: Casebook, matches: [Match], finding: Finding) -> 
   var outcomes = List<Outcome>()
   for found in matches {
     outcomes.push(match casebook.file(found, finding) {
-      some(exhibit) => :filed(exhibit)
-      none => :owned(found, casebook.proxies.without_stand_in(finding))
+      :filed(exhibit) => :filed(exhibit)
+      :owned(shown) => :owned(found, shown)
     })
   }
 
