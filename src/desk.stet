@@ -26,10 +26,10 @@ pub data Tally {
   close: Int = 0,
   in_lookup: Int = 0,
   filed: Int = 0,
-  only_coincidences: Int = 0,  // Of those filed, the ones that are in no other kind of case.
+  only_coincidences: Int = 0,   // Of those filed, the ones that are in no other kind of case.
+  with_failed_lookup: Int = 0,  // Of those filed, the ones whose lookup or record failed.
   owned: Int = 0,
   dropped: Int = 0,
-  failed_lookups: Int = 0,
 }
 
 pub type DeskState {
@@ -187,12 +187,12 @@ fn DeskState.enqueue(edit self, suspect: Suspect) -> List<Outcome> {
   claim if old @backlog.size() < @backlog.limit { result.is_empty() }
 
   @counts.close += 1
-  shed = if suspect.has_only_coincidences() {
-    suspect
-  } else {
-    @backlog.add(suspect) else return []
+  if suspect.has_only_coincidences() {
+    @set_aside.push_back(suspect)
+    return []
   }
 
+  shed = @backlog.add(suspect) else return []
   if shed.has_coincidence() {
     @set_aside.push_back(shed)
     return []
@@ -259,7 +259,7 @@ pub fn DeskState.settle(edit self, take batch: Batch, findings: [Finding]) -> Li
       @counts.owned += 1
     }
 
-    if finding is :unconfirmed(:lookup_failed) { @counts.failed_lookups += 1 }
+    if finding is :unconfirmed(:lookup_failed) { @counts.with_failed_lookup += 1 }
     outcomes.append(settled)
   }
 

@@ -32,7 +32,7 @@ test "each match has an outcome, and each name is counted once" {
   batch = desk.take_batch(9)
   expect desk.settle(take batch, findings) is [:owned(_, _), :owned(_, _), :filed(_), :filed(_)]
   expect desk.tally()
-    == Tally { screened: 4, close: 4, filed: 2, owned: 1, dropped: 1, failed_lookups: 1 }
+    == Tally { screened: 4, close: 4, filed: 2, owned: 1, dropped: 1, with_failed_lookup: 1 }
 }
 
 // Looks up one batch, and returns its names.

@@ -136,7 +136,7 @@ fn screen_feed(options: Screen, watchlist: Watchlist) -> Exit {
       fail Failure { exit: :broken_feed, message: "the feed broke off: {e}" }
     }
 
-    if tally.malformed > 0 or tally.failed_lookups > 0 { :incomplete } else { :complete }
+    if tally.malformed > 0 or tally.with_failed_lookup > 0 { :incomplete } else { :complete }
   }
 }
 
