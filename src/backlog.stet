@@ -32,10 +32,6 @@ pub fn Backlog.size(self) -> Size { @waiting.size }
 
 pub spec fn Backlog.names(self) -> [Suspect] { @waiting.entries().map(entry => entry.value) }
 
-spec fn Backlog.holds(self, suspect: Suspect) -> Bool {
-  any entry in @waiting.entries() { identical(entry.value, suspect) }
-}
-
 // Adds a name. If the backlog was full, this sheds and returns the weakest, which may be that one.
 pub fn Backlog.add(edit self, take suspect: Suspect) -> Suspect? {
   proved require not suspect.has_only_coincidences()
@@ -57,14 +53,8 @@ pub fn Backlog.add(edit self, take suspect: Suspect) -> Suspect? {
     every entry in @waiting.entries() { entry.value.has_real_mark() }
   }
 
-  // Every other name goes on waiting.
+  // Every other name goes on waiting, and none is repeated or made up.
   claim @size() == old @size() + (if result is none { 1 } else { 0 })
-  claim @holds(old suspect) or identical(result, some(old suspect))
-  claim every entry in (old @waiting).entries() {
-    @holds(entry.value) or identical(result, some(entry.value))
-  }
-
-  // No name is repeated or made up.
   claim is_permutation(
     @names() + (if result is some(shed) { [shed] } else { [] }),
     (old self).names() + [old suspect],
@@ -84,11 +74,8 @@ pub fn Backlog.add(edit self, take suspect: Suspect) -> Suspect? {
 // mark, and if there's still room, so does the strongest of the rest.
 pub fn Backlog.take_batch(edit self, max_size: Size) -> List<Suspect> {
   claim result.size == min(max_size, old @size()) and @size() == old @size() - result.size
-  claim every entry in (old @waiting).entries() {
-    @holds(entry.value) or any suspect in result { identical(suspect, entry.value) }
-  }
 
-  // The batch has only names that were waiting, and they wait no longer.
+  // The batch has only names that were waiting. They wait no longer, and all the others still do.
   claim is_permutation(result + @names(), (old self).names())
 
   var batch = List<Suspect>()
