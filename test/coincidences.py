@@ -4,11 +4,11 @@ otherwise fill the backlog many times over."""
 import collections
 import functools
 import json
-import os
 import random
 import subprocess
 
-PROGRAM = os.environ["PROGRAM"]
+from harness import PROGRAM, write_lines, write_marks
+
 WORD_COUNT = 500_000
 NAME_COUNT = 200_000
 MARKS = ["ge", "hp", "apple", "chase", "paypal"]
@@ -42,12 +42,9 @@ def is_coincidence(stem, mark):
     return best(0)[1]
 
 
-with open("marks", "w") as file:
-    file.write("mark,owner\n" + "".join(f"{mark},Owner\n" for mark in MARKS))
-with open("words", "w") as file:
-    file.write("\n".join(listed) + "\n")
-with open("feed", "w") as file:
-    file.write("\n".join(names) + "\n")
+write_marks("marks", MARKS)
+write_lines("words", listed)
+write_lines("feed", names)
 
 options = "--words words --made-up --json --batch 5000".split()
 printed = subprocess.check_output([PROGRAM, "screen", "marks", "feed", *options], timeout=240)

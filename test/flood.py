@@ -1,7 +1,6 @@
 #!/usr/bin/env python3
 """Floods the built program through a named pipe, with a real lookup service on the loopback
 address, and checks the rules against what it prints."""
-import http.server
 import json
 import os
 import random
@@ -10,7 +9,8 @@ import threading
 import time
 import zlib
 
-PROGRAM = os.environ["PROGRAM"]
+from harness import PROGRAM, start_service, write_marks
+
 MARK_COUNT = 1000
 NAME_COUNT = 200_000
 RATE = 600
@@ -23,27 +23,15 @@ def holder(name):
     return "Owner" if zlib.crc32(name.encode()) % 4 == 0 else "Mallory"
 
 
-class Registry(http.server.BaseHTTPRequestHandler):
-    def do_POST(self):
-        names = json.loads(self.rfile.read(int(self.headers["content-length"])))["names"]
-        batches.append(names)
-        first_lookup.set()
-        time.sleep(0.2)
-        records = {name: {"holder": holder(name), "in_use": True} for name in names}
-        body = json.dumps({"records": records}).encode()
-        self.send_response(200)
-        self.send_header("content-length", len(body))
-        self.end_headers()
-        self.wfile.write(body)
-
-    def log_message(self, *_):
-        pass
+def answer(lookup):
+    batches.append(lookup.names)
+    first_lookup.set()
+    time.sleep(0.2)
+    lookup.reply(holder)
 
 
 def screen(feed):
-    server = http.server.ThreadingHTTPServer(("127.0.0.1", 0), Registry)
-    threading.Thread(target=server.serve_forever, daemon=True).start()
-    env = {**os.environ, "LOOKUP_URL": f"http://127.0.0.1:{server.server_port}"}
+    env = start_service(answer)
     options = f"--json --backlog 50 --batch 40 --rate {RATE}".split()
     os.mkfifo("feed")
     with open("events", "wb") as out:
@@ -76,8 +64,7 @@ def whole_marks_in(name, marks):
 
 rng = random.Random(1)
 marks = {"".join(rng.choices("abcdefghilmnoprstuw", k=rng.randint(4, 14))) for _ in range(MARK_COUNT)}
-with open("marks", "w") as file:
-    file.write("mark,owner\n" + "".join(f"{mark},Owner\n" for mark in sorted(marks)))
+write_marks("marks", sorted(marks))
 feed = subprocess.check_output([PROGRAM, "invent", "marks", "--count", str(NAME_COUNT)])
 
 started = time.monotonic()

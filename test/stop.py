@@ -9,12 +9,7 @@ import string
 import subprocess
 import time
 
-PROGRAM = os.environ["PROGRAM"]
-
-
-def write(path, lines):
-    with open(path, "w") as file:
-        file.writelines(f"{line}\n" for line in lines)
+from harness import PROGRAM, write_lines, write_marks
 
 
 def start(arguments):
@@ -58,9 +53,9 @@ def stop_twice_while_nobody_reads(stop):
 
 
 def stop_while_it_screens(names):
-    write("busy", names)
+    write_lines("busy", names)
     run = start("universities busy --proxies pipe")
-    write("pipe", [])  # This waits until the marks have been read.
+    write_lines("pipe", [])  # This waits until the marks have been read.
     time.sleep(2)
     run.terminate()
     has_begun = select.select([run.stdout], [], [], 5)[0]
@@ -78,7 +73,7 @@ def stop_while_it_screens(names):
 
 
 def stop_while_the_made_up_service_screens(names):
-    write("busy", [*names, "acne.com"])
+    write_lines("busy", [*names, "acne.com"])
     run = start("universities busy --json --batch 5000 --backlog 0")
     run.stdout.readline()  # The last name is dropped, and the others are about to be looked up.
     time.sleep(1.5)
@@ -93,8 +88,8 @@ for stop in STOPS:
     signal.signal(stop, signal.SIG_DFL)
 
 os.mkfifo("pipe")
-write("marks", ["mark,owner", "Acme,Acme Ltd"])
-write("feed", (f"acme-{number}.com" for number in range(20_000)))
+write_marks("marks", ["Acme"])
+write_lines("feed", (f"acme-{number}.com" for number in range(20_000)))
 
 for stop in STOPS:
     stop_twice_while_nobody_reads(stop)
@@ -105,8 +100,7 @@ for stop in STOPS:
 # A name that has the word which these share is compared with every one of them.
 rng = random.Random(1)
 places = ["".join(rng.choices(string.ascii_lowercase, k=8)) for _ in range(10_000)]
-rows = [f"University of {place},Owner" for place in places]
-write("universities", ["mark,owner", "Acme,Acme Ltd", *rows])
+write_marks("universities", ["Acme", *(f"University of {place}" for place in places)])
 
 # After these, the feed is read in the largest pieces.
 quick = [f"acme-{number}.com" for number in range(11_000)]
