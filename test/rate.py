@@ -3,6 +3,7 @@
 this keeps its connections open, so it also sees what the HTTP client sends of its own accord."""
 import concurrent.futures
 import itertools
+import os
 import socket
 import struct
 import subprocess
@@ -55,6 +56,13 @@ def check(answers):
 
 
 write_marks("marks", ["Acme"])
+
+# A feed with no close name needs no request, so it works though nothing listens at URL.
+no_service = {**os.environ, "LOOKUP_URL": os.environ["URL"]}
+totals = subprocess.check_output(
+    [PROGRAM, "screen", "marks"], input="flowers.test\n", env=no_service, text=True, timeout=120
+)
+assert totals.startswith("1 screened, 0 close"), totals
 
 # An answer is a status, or none, and what becomes of the connection. Unless that's kept, the body is
 # cut off.
