@@ -21,18 +21,22 @@ pub fn name_in(line: [u8]) -> [u8]? {
 
 // A word is later reduced to its letters, which removes any other spaces. So those only matter in
 // front of a #, where they keep the line from being ignored.
-pub fn word_in(line: Str) -> Text? { unless_ignored(without_byte_order_marks(line).trim()) }
+pub fn each_word(list: Str, visit: fn(Str)) {
+  for line in list.lines() {
+    word = without_byte_order_marks(line).trim()
+    if not is_ignored(word) { visit(word) }
+  }
+}
 
 // A phrase is matched as it's written, so a space of any kind that was left on it would spoil it.
-pub fn phrase_in(line: Str) -> Text? {
-  unless_ignored(unicode.trim(without_byte_order_marks(line)))
+pub fn each_phrase(list: Str, visit: fn(Str)) {
+  for line in list.lines() {
+    phrase = unicode.trim(without_byte_order_marks(line))
+    if not is_ignored(phrase) { visit(phrase) }
+  }
 }
 
 fn is_ignored(content: [u8]) -> Bool { content is [] | ['#', ..] }
-
-fn unless_ignored(content: Str) -> Text? {
-  if is_ignored(content) { none } else { content }
-}
 
 // Where files were joined, a line starts with the byte-order mark of each that began there.
 fn without_leading_byte_order_marks(line: [u8]) -> [u8] {

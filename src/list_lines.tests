@@ -1,6 +1,9 @@
 // Returns what the line holds in the feed, in the list of words and in the list of proxies.
 fn held(line: Str) -> (Text?, Text?, Text?) {
-  (name_in(line).map(name => name.utf8_lossy()), word_in(line), phrase_in(line))
+  var word: Text? = none, phrase: Text? = none
+  each_word(line, found => word = found)
+  each_phrase(line, found => phrase = found)
+  (name_in(line).map(name => name.utf8_lossy()), word, phrase)
 }
 
 test "every list ignores blank lines and # lines, and strips the others' ends" {

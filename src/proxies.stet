@@ -1,6 +1,6 @@
 // The list of phrases that tell a stand-in, such as a privacy service, from a real holder.
 import ./findings { Finding, Registration }
-import ./list_lines { phrase_in }
+import ./list_lines { each_phrase }
 import ./marks { holder_key }
 
 // Each phrase is kept as its `holder_key`, so all spellings of one holder are judged alike.
@@ -10,7 +10,9 @@ pub fn Proxies.empty() -> Proxies { Proxies { phrases: [] } }
 
 // Reads a list that has a phrase on each line.
 pub fn parse(text: Str) -> Proxies {
-  Proxies { phrases: text.lines().filter_map(line => holder_key(try phrase_in(line))) }
+  var phrases = List<Text>()
+  each_phrase(text, phrase => phrases.push(holder_key(phrase)))
+  Proxies { phrases }
 }
 
 fn Proxies.is_stand_in(self, holder: Str) -> Bool {

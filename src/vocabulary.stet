@@ -1,5 +1,5 @@
 // The list of ordinary words, which tells a mark from letters that only happen to spell it.
-import ./list_lines { word_in }
+import ./list_lines { each_word }
 import ./spelling { letters_of }
 
 pub type Vocabulary { words: Set<List<Char>>, pub readonly longest: Size }
@@ -9,12 +9,12 @@ pub fn Vocabulary.empty() -> Vocabulary { Vocabulary { words: Set(), longest: 0 
 // Reads a list that has a word on each line.
 pub fn parse(text: Str) -> Vocabulary {
   var vocabulary = Vocabulary.empty()
-  for line in text.lines() {
-    word = with_one_sigma(letters_of(word_in(line) else continue))
-    if word.is_empty() { continue }
+  each_word(text, written => {
+    word = with_one_sigma(letters_of(written))
+    if word.is_empty() { return }
     vocabulary.longest = max(vocabulary.longest, word.size)
     vocabulary.words.put(word)
-  }
+  })
 
   vocabulary
 }
