@@ -72,6 +72,33 @@ test "reports the close names that aren't the owner's, after one lookup" with sc
   })
 }
 
+const demo_marks: Str = embed "../demo/marks.csv"
+const demo_feed: Str = embed "../demo/feed.txt"
+
+test "README.md's example prints what it shows" with scenarios {
+  expect_example(Example {
+    marks: demo_marks.lines()[1..].map(row => "{row}"),
+    feed: demo_feed.lines().map(name => "{name}"),
+    stdout: """
+      Case 1: Blue Finch, holder not disclosed (2 names, 1 known to be in use)
+        bluefinch.example: has the whole mark, in use
+          at 10, remove the ending ".example"
+        b1uefinch-deals.invalid: scores 92, not in use
+          at 2, replace the lookalike "1" with "l"
+          at 10, remove the added "-deals"
+          at 16, remove the ending ".invalid"
+
+      Case 2: Acme, held by J. Mallory (1 name, 1 known to be in use)
+        amce.example: scores 57, in use
+          at 2, swap "mc" to "cm"
+          at 5, remove the ending ".example"
+
+      5 screened, 4 close: 3 in cases, 1 held by the mark's owner, 0 dropped
+
+      """,
+  })
+}
+
 test "--json prints each outcome while the feed is still open" with scenarios {
   with_tool(() => {
     process = start_command("screen marks --json --backlog 2")
