@@ -109,7 +109,7 @@ Limits. Spaces and punctuation within the phrase have to match as written.
 A name that has a stand-in is reported as if the service had disclosed no holder. It joins its mark's
 "holder not disclosed" case, or says that on its line if it's a coincidence, and its `--json` events
 give no holder. Whether it's in use stays as the service said, and the list has no say in which names
-are looked up or dropped.
+are looked up or dropped, unless it's long enough to slow the lookups.
 
 A mark's owner is still its owner if it has a listed phrase in its own name. Its names stay out of
 that mark's cases, and in any other mark's they have no holder.
