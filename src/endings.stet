@@ -2,8 +2,7 @@
 // the ending starts.
 import ./domains { Domain }
 import ./spelling {
-  has_same_letters, is_separator, letters_in, occurs_in, part_occurs, separates, spells,
-  without_separators,
+  has_same_letters, is_separator, letters_in, occurs_in, separates, spells, without_separators,
 }
 
 // The letters begin a word before the ending, and stop at `end` with a label, as in instagr.am.
@@ -55,11 +54,4 @@ fn ends_label_with(domain: Domain, end: Int, letters: [Char]) -> Bool {
 pub proof fn run_into_ending_occurs(domain: Domain, end: Int, mark: [Char], searched: Int) {
   require runs_into_ending(domain, end, mark) and end <= searched <= domain.chars.size
   claim occurs_in(mark, letters_in(domain.chars[..searched]))
-
-  name = domain.chars
-  prove every start in 0..domain.ending_at {
-    if spells(letters_in(name[start..end]), mark) { occurs_in(mark, letters_in(name[..searched])) }
-  } by {
-    part_occurs(name[..searched], start, end, mark)
-  }
 }

@@ -130,7 +130,6 @@ fn end_of_mark(stem: [Char], start: Size, mark: [Char]) -> Int? {
   var spelled: Size = 0
   for at in start..stem.size {
     invariant spelled < mark.size and spelled == letters_in(stem[start..at]).size
-    invariant every end in 0..at + 1 { not is_mark_at(stem, start, end, mark) }
 
     prove every end in at + 1..stem.size + 1 {
       if not separates(stem[at]) and is_mark_at(stem, start, end, mark) {

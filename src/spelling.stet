@@ -91,5 +91,6 @@ pub proof fn part_occurs(name: [Char], start: Int, end: Int, mark: [Char]) {
   require 0 <= start <= end <= name.size and spells(letters_in(name[start..end]), mark)
   claim occurs_in(mark, letters_in(name))
 
+  // A name's letters are those of its parts, one after another.
   prove name == name[..start] + name[start..end] + name[end..]
 }
