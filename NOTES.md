@@ -35,7 +35,7 @@ for rule 10.
   separators. Those are hyphens, dots, other punctuation, symbols, invisible characters, and accents
   that Unicode can't merge into a letter. So `pacmen.test` is never dropped if Acme is a mark, and
   without `--words`, enough such names leave the backlog no room for inexact matches.
-- **Any other spelling is at best a lookalike,** as `cafe` is of Café, `ışık` of IŞIK, and `ａｃｍｅ`
+- **Other forms of a letter are only lookalikes,** as `cafe` is of Café, `ışık` of IŞIK, and `ａｃｍｅ`
   even of ＡＣＭＥ. So are ß, æ and œ of ss, ae and oe. A name that has a single Thai, Lao or Armenian
   character in place of the mark's two is always reported, as inexact.
 - **Typos.** A mark of up to 3 letters allows none, one of up to 10 allows one, and a longer one
@@ -65,7 +65,7 @@ for rule 10.
   of that mark's cases.
 - **Cases.** A name only enters a case after its lookup. If it resembles two marks, and is held by the
   owner of one, it enters the other's cases. A mark's names with undisclosed holders share one case.
-  Its unconfirmed names share another, which says why, even though they may be the owner's.
+  Its unconfirmed names share another, though they may be the owner's, and each one's line says why.
 - **The totals.** The report counts the names that were dropped or are the owner's, and only `--json`
   lists them. A name counts as "only as coincidences" even if it has another match that was left out
   as the owner's.
